@@ -1,0 +1,2 @@
+// A cell of a town, counted from its top left corner.
+pub data Spot { column: Int, row: Int }
