@@ -1,0 +1,119 @@
+// Works out a whole leap in advance, so that it can be shown before it's made.
+//
+// It uses only whole numbers, so a total of exactly zero really hovers. A distance is in
+// thousandths of a cell, and a speed is the distance covered in one tick.
+import ./spot { Spot }
+import ./stock { Color, Stock }
+import ./town { Side, Town }
+
+const cell_size = 1000
+const half_cell = cell_size / 2
+
+// The air holds him to a cell for each tick, so he can't skip over a wall or a ledge.
+const top_speed = cell_size
+
+// His speed settles at this much for each unit of buoyancy.
+const speed_per_buoyancy = 50
+
+// How fast the wind carries him when he hovers.
+const wind_speed = 600
+
+// The slowest rise or fall crosses a town in under a quarter of this. Someone who's still in the
+// air after it is pinned somewhere.
+const max_ticks = 2000
+
+// The speeds that his legs give him.
+pub table Aim | across: Int | upward: Int {
+  drop        | 0           | 0
+  glide       | 500         | 0
+  long        | 500         | 550
+  high        | 200         | 750
+  straight_up | 0           | 750
+}
+
+// A cell that he passes through, and his balloons as he leaves it.
+pub data Step { spot: Spot, tick: Int, stock: Stock }
+
+pub type Ending = landed | blown_away | in_water | stranded
+
+// The path starts where he stood.
+pub data Flight { path: List<Step>, ending: Ending } where path.size > 0
+
+pub fn Flight.end(self) -> Step { @path[@path.size - 1] }
+
+// Drag takes an eighth of the gap between his upward speed and the one that it's settling at.
+fn next_climb(climb: Int, buoyancy: Int) -> Int {
+  claim if climb == 0 { result.sign() == buoyancy.sign() }
+
+  ((climb * 7 + buoyancy * speed_per_buoyancy) / 8).clamp(-top_speed, top_speed)
+}
+
+// Balloons catch the wind, and coins hold him against it.
+fn wind_drift(stock: Stock) -> Int { wind_speed * stock.lift() / stock.weight() }
+
+// Says which way he leaves a cell when he's this far from its middle, or 0 if he's still in it.
+fn crossing(offset: Int) -> Int {
+  if offset > half_cell { 1 } else if offset < -half_cell { -1 } else { 0 }
+}
+
+// Moves him into a cell, and returns how the flight ends if it ends there. A thorn bursts his
+// biggest balloon when he first touches it.
+fn enter(edit path: List<Step>, town: Town, spot: Spot, tick: Int) -> Ending? {
+  require path.size > 0
+
+  last = path[path.size - 1]
+  var stock = copy last.stock
+  if town.thorn_touching(spot) is some(thorn) and town.thorn_touching(last.spot) != thorn {
+    if biggest_held(stock) is some(color) { _ = stock.hand_over(color, :burst(thorn)) }
+  }
+
+  is_rising = stock.buoyancy() > 0
+  path.push(Step { spot, tick, stock })
+  if town.can_stand(spot) { return :landed }
+  if town.tile(spot.column, spot.row) is :water { return :in_water }
+  if spot.row < 0 and is_rising { :blown_away } else { none }
+}
+
+fn biggest_held(stock: Stock) -> Color? { stock.colors_at(:held).max_by(color => color.lift) }
+
+// He lands on the first place that his feet find, whether he's going up, across or down.
+pub fn plan(town: Town, from: Spot, stock: Stock, side: Side, aim: Aim) -> Flight {
+  var path: List<Step> = [Step { spot: from, tick: 0, stock }]
+  var spot = from, climb = aim.upward
+
+  // How far he is from the middle of his cell, upward and to the right.
+  var height = 0, shift = 0
+  for tick in 1..max_ticks {
+    height += climb
+    up = crossing(height)
+    if up != 0 {
+      next = Spot { ..spot, row: spot.row - up }
+      if town.has_room(next) {
+        (spot, height) = (next, height - up * cell_size)
+        if enter(edit path, town, spot, tick) is some(ending) { return Flight { path, ending } }
+      } else {
+        (height, climb) = (0, 0)
+      }
+    }
+
+    carried = path[path.size - 1].stock
+    climb = next_climb(climb, carried.buoyancy())
+    var speed = aim.across * side.step
+    if town.tile(spot.column, spot.row) is :wind(way) { speed += way.step * wind_drift(carried) }
+
+    shift += speed.clamp(-top_speed, top_speed)
+    right = crossing(shift)
+    if right != 0 {
+      next = Spot { ..spot, column: spot.column + right }
+      if town.has_room(next) {
+        (spot, shift) = (next, shift - right * cell_size)
+        if enter(edit path, town, spot, tick) is some(ending) { return Flight { path, ending } }
+      } else {
+        // He slides along the wall, and goes on as soon as he's past it.
+        shift = right * half_cell
+      }
+    }
+  }
+
+  Flight { path, ending: if town.can_stand(spot) { :landed } else { :stranded } }
+}
