@@ -1,0 +1,43 @@
+import ./routes
+import ./spot { Spot }
+
+test "every round can be won, in its par" {
+  round = each(Round.all)
+  var today = round.morning()
+  for (column, deed) in routes.route_for(round) {
+    expect not today.is_done()
+    while today.spot.column != column {
+      today.walk(if column < today.spot.column { :left } else { :right })
+    }
+
+    match deed {
+      :leap(side, aim) => _ = today.leap(side, aim)
+      :sell => _ = today.sell()
+      :tie(color) => today.tie(color)
+      :untie(color) => today.untie(color)
+      :arrive => {}
+    }
+  }
+
+  expect today.is_done() and today.leaps == round.par
+}
+
+test "he starts each morning light enough to rise, with a balloon for everyone" {
+  today = each(Round.all).morning()
+  expect today.stock.buoyancy() > 0 and today.shortage() is none
+}
+
+// Walking never bursts a balloon, and he isn't asked which child or railing he means.
+test "no standing place touches a thorn, or is in reach of two children or two railings" {
+  town = each(Round.all).morning().town
+  for row in 0..town.cells.size {
+    for column in 0..town.columns {
+      spot = Spot { column, row }
+      if not town.can_stand(spot) { continue }
+      expect town.thorn_touching(spot) is none
+      for things in [town.railings, town.children.map(child => child.spot)] {
+        expect things.count(thing => thing.row == row and (thing.column - column).abs() <= 1) <= 1
+      }
+    }
+  }
+}
