@@ -1,0 +1,197 @@
+// Paints the town and everyone in it. The frame's cells are the town's cells.
+import extra/tui { Frame, Style }
+import ./flight { Flight }
+import ./spot { Spot }
+import ./stock { Color, Stock }
+import ./town { Backdrop, Cell, Town }
+
+// All that a picture shows. In the middle of a leap, the spot and the stock are those of the
+// moment.
+pub data Scene { town: Frozen<Town>, seller: Spot, stock: Stock, preview: Flight? = none }
+
+type Rgb = (Int, Int, Int)
+
+const chalk: Rgb = (250, 245, 235)
+const skin: Rgb = (255, 215, 175)
+const ink: Rgb = (20, 20, 28)
+const warning: Rgb = (255, 140, 120)
+
+table balloon_rgb(color: Color) -> Rgb {
+  :yellow => (255, 225, 60)
+  :green  => (90, 235, 110)
+  :blue   => (95, 195, 255)
+  :red    => (255, 85, 85)
+}
+
+pub fn balloon_color(color: Color) -> tui.Color { to_color(balloon_rgb(color)) }
+
+fn to_color(rgb: Rgb) -> tui.Color { :rgb(u8(rgb.0), u8(rgb.1), u8(rgb.2)) }
+
+fn blend(from: Rgb, to: Rgb, part: Int, whole: Int) -> Rgb {
+  (
+    from.0 + (to.0 - from.0) * part / whole,
+    from.1 + (to.1 - from.1) * part / whole,
+    from.2 + (to.2 - from.2) * part / whole,
+  )
+}
+
+// The sky goes from morning to evening as the children are served.
+fn Scene.sky(self, row: Int) -> Rgb {
+  (served, everyone) = (@stock.coins(), max(@town.children.size, 1))
+  top = blend((28, 58, 108), (26, 20, 58), served, everyone)
+  horizon = blend((74, 116, 150), (138, 74, 72), served, everyone)
+  blend(top, horizon, row, @town.cells.size)
+}
+
+fn Scene.backdrop(self, backdrop: Backdrop, row: Int) -> Rgb {
+  match backdrop {
+    :sky => @sky(row)
+    :cream => (104, 88, 66)
+    :rose => (98, 62, 74)
+    :slate => (62, 66, 82)
+    :cellar => (30, 26, 26)
+  }
+}
+
+// A cell's character, the color of that, and the color behind it.
+fn Scene.look(self, cell: Cell, spot: Spot) -> (Str, Rgb, Rgb) {
+  behind = @backdrop(cell.backdrop, spot.row)
+  match cell.tile {
+    :air => (" ", behind, behind)
+    :window => (if spot.column % 2 == 0 { "▕" } else { "▏" }, behind, blend(behind, ink, 1, 2))
+    :wall =>
+      (if (spot.column + spot.row * 2) % 4 == 0 { "┴" } else { "─" }, (66, 60, 58), (98, 92, 86))
+    :ledge => ("▀", (214, 200, 172), behind)
+    :roof => ("▴", (120, 56, 40), (168, 84, 56))
+    :water =>
+      (if (spot.column + spot.row * 2) % 3 == 0 { "≈" } else { "~" }, (70, 130, 170), (18, 52, 92))
+    :thorn => ("✶", chalk, behind)
+    :wind(side) => {
+      is_gust = (spot.column + spot.row * 2) % 4 == 0
+      mark = if not is_gust { " " } else if side is :left { "‹" } else { "›" }
+      (mark, blend(behind, chalk, 2, 5), blend(behind, chalk, 1, 20))
+    }
+  }
+}
+
+// Draws a character in front of the scenery.
+fn Scene.put(self, edit frame: Frame, spot: Spot, mark: Str, rgb: Rgb) {
+  cell = @town.cells.get(spot.row)?.get(spot.column) else return
+  (_, _, behind) = @look(cell, spot)
+  frame.put(spot.column, spot.row, mark, Style {
+    color: to_color(rgb),
+    background: to_color(behind),
+    bold: true,
+  })
+}
+
+// Draws dark text on a patch of color.
+fn put_badge(edit frame: Frame, spot: Spot, text: Str, rgb: Rgb) {
+  frame.put(spot.column, spot.row, text, Style {
+    color: to_color(rgb),
+    background: to_color(ink),
+    bold: true,
+    reverse: true,
+  })
+}
+
+fn above(spot: Spot, rows: Int) -> Spot { Spot { ..spot, row: spot.row - rows } }
+
+pub fn Scene.paint(self, edit frame: Frame) {
+  @paint_scenery(edit frame)
+  if @preview is some(leap) { @paint_arc(edit frame, leap) }
+  @paint_railings(edit frame)
+  @paint_lost_balloons(edit frame)
+  @paint_bunch(edit frame, above(@seller, 2), @stock.colors_at(:held))
+  @paint_children(edit frame)
+  @put(edit frame, above(@seller, 1), "☻", skin)
+  @put(edit frame, @seller, "Λ", chalk)
+
+  // This comes last, so that nothing hides the landing place.
+  if @preview is some(leap) { @paint_landing(edit frame, leap) }
+}
+
+fn Scene.paint_scenery(self, edit frame: Frame) {
+  for row, cells in @town.cells {
+    for column, cell in cells {
+      (mark, front, behind) = @look(cell, Spot { column, row })
+      frame.put(column, row, mark, Style { color: to_color(front), background: to_color(behind) })
+    }
+  }
+
+  @put(edit frame, @town.home, "∏", (255, 200, 110))
+  put_badge(
+    edit frame,
+    Spot { column: @town.home.column - 1, row: @town.home.row - 1 },
+    " ⌂ ",
+    (255, 200, 110),
+  )
+}
+
+fn Scene.paint_arc(self, edit frame: Frame, leap: Flight) {
+  rgb = if leap.ending is :landed { chalk } else { warning }
+  for step in leap.path {
+    if @town.tile(step.spot.column, step.spot.row) is not :ledge | :roof | :thorn {
+      @put(edit frame, step.spot, "·", rgb)
+    }
+  }
+}
+
+fn Scene.paint_landing(self, edit frame: Frame, leap: Flight) {
+  end = leap.end().spot
+  if leap.ending is :landed {
+    if end != @seller { put_badge(edit frame, end, "▼", chalk) }
+  } else {
+    @put(edit frame, Spot { ..end, row: max(end.row, 0) }, "!", warning)
+  }
+}
+
+// Stacks balloons in threes, upward from the knot.
+fn Scene.paint_bunch(self, edit frame: Frame, knot: Spot, colors: [Color]) {
+  for index, color in colors {
+    spot = Spot { column: knot.column + [0, -1, 1][index % 3], row: knot.row - index / 3 }
+    @put(edit frame, spot, "●", balloon_rgb(color))
+  }
+}
+
+fn Scene.paint_railings(self, edit frame: Frame) {
+  for railing in @town.railings {
+    for offset, mark in ["╓", "╥", "╖"] {
+      spot = Spot { ..railing, column: railing.column + offset - 1 }
+      if @town.can_stand(spot) { @put(edit frame, spot, mark, (200, 205, 215)) }
+    }
+
+    @paint_bunch(edit frame, above(railing, 1), @stock.colors_at(:tied(railing)))
+  }
+}
+
+// A child who's waiting shows the number of the color that they want.
+fn Scene.paint_children(self, edit frame: Frame) {
+  for child in @town.children {
+    rgb = balloon_rgb(child.wants)
+    if @stock.has_served(child.spot) {
+      @put(edit frame, child.spot, "☺", skin)
+      @put(edit frame, above(child.spot, 1), "●", rgb)
+    } else {
+      @put(edit frame, child.spot, "☺", rgb)
+      put_badge(edit frame, above(child.spot, 1), "{child.wants.lift}", rgb)
+    }
+  }
+}
+
+// One that was let go hangs at the top of the sky, and one that burst leaves a rag under its thorn.
+fn Scene.paint_lost_balloons(self, edit frame: Frame) {
+  var taken = List<Spot>()
+  for balloon in @stock.balloons {
+    (nearest, mark) = match balloon.place {
+      :let_go(from) => (Spot { ..from, row: 0 }, "○")
+      :burst(thorn) => (above(thorn, -1), "ʃ")
+      :held | :tied(_) | :sold(_) => continue
+    }
+
+    var spot = nearest
+    while taken.has(spot) { spot.column = (spot.column + 1) % @town.columns }
+    taken.push(spot)
+    @put(edit frame, spot, mark, balloon_rgb(balloon.color))
+  }
+}
