@@ -4,7 +4,7 @@ import extra/tui { Frame, Key, Run, Style }
 import ./app { App, Command }
 import ./flight { Aim }
 import ./scene { Scene }
-import ./stock { Stock }
+import ./stock { Color, Stock }
 import ./words
 
 // The whole town is always in view, so that no landing place is off the screen.
@@ -12,7 +12,7 @@ const screen_columns = 80
 const screen_rows = 24
 const town_rows = 19
 
-const key_line = "←→ walk  ↑↓ aim  Space leap  q quit"
+const key_line = "←→ walk  ↑↓ aim  Space leap  Enter sell  1-4 pick  t tie  u untie  q quit"
 
 const bindings: List<(Key, Command)> = [
   (:left, :go(:left)),
@@ -20,6 +20,14 @@ const bindings: List<(Key, Command)> = [
   (:up, :aim_higher),
   (:down, :aim_lower),
   (:char(' '), :leap),
+  (:enter, :sell),
+  (:char('1'), :pick(:yellow)),
+  (:char('2'), :pick(:green)),
+  (:char('3'), :pick(:blue)),
+  (:char('4'), :pick(:red)),
+  (:char('t'), :tie),
+  (:char('u'), :untie),
+  (:char('x'), :let_go),
 ]
 
 // This runs again after every key or timer, so change the state only inside a handler.
@@ -55,18 +63,26 @@ fn screen(state: App) -> Frame {
 
   var frame = Frame.new((screen_columns, screen_rows))
   frame.put_row(1, 0, title_line(state))
+  put_right(edit frame, 0, [Run { text: words.ledger(now.stock) }])
   frame.put_frame(0, 1, picture)
   frame.put_row(1, town_rows + 1, sum_line(now.stock))
+  put_right(edit frame, town_rows + 1, hand_line(now.stock, state.picked))
   frame.put_row(1, town_rows + 2, aim_line(state, now))
   frame.put(1, town_rows + 3, words.remark(state), Style { bold: state.notice is :refused(_) })
   frame.put(1, town_rows + 4, key_line, Style { dim: true })
   frame
 }
 
+fn put_right(edit frame: Frame, row: Int, runs: [Run]) {
+  frame.put_row(frame.columns - 1 - tui.row_width(runs), row, runs)
+}
+
 fn title_line(state: App) -> List<Run> {
   [
     Run { text: state.round.title, style: Style { bold: true } },
-    Run { text: "  leaps {state.today.leaps}, par {state.round.par}" },
+    Run {
+      text: "  {state.today.waiting().size} waiting  leaps {state.today.leaps}, par {state.round.par}",
+    },
   ]
 }
 
@@ -77,6 +93,25 @@ fn sum_line(carried: Stock) -> List<Run> {
     Run { text: "{words.sum(carried)} " },
     Run { text: " {words.motion(buoyancy)} ", style: Style { color, bold: true, reverse: true } },
   ]
+}
+
+// The balloons in his hand. Each color's number is both its key and its lift.
+fn hand_line(carried: Stock, picked: Color) -> List<Run> {
+  held = carried.colors_at(:held)
+  var runs: List<Run> = [Run { text: "In hand " }]
+  for color in Color.all {
+    (open, close) = if color == picked { ("[", "]") } else { (" ", " ") }
+    bunch = "●".repeat(held.count(other => other == color))
+    runs.push(Run { text: open })
+    runs.push(Run {
+      text: "{color.lift}{bunch}",
+      style: Style { color: scene.balloon_color(color) },
+    })
+
+    runs.push(Run { text: close })
+  }
+
+  runs
 }
 
 fn aim_line(state: App, now: Scene) -> List<Run> {

@@ -1,5 +1,6 @@
 // A Session runs the view with no terminal.
 import ./rounds { Round }
+import ./town { Town }
 
 const up = "\x1b[A"
 const down = "\x1b[B"
@@ -65,4 +66,37 @@ test "a window that's too small asks for more room, and he waits" {
 test "a screen of any size can be drawn" (columns: u8, rows: u8) {
   var player = Player(size: (Int(columns), Int(rows)))
   _ = player.press(" ")
+}
+
+test "a sale is forecast, and changes the sum" {
+  var player = Player()
+  before = player.press(right.repeat(12) + " ")
+  expect before.contains("This child wants green. Enter sells it, and then: 0 hovers.")
+  after = player.press("\r")
+  expect after.contains("Lift 16 - body 15 - coins 1 =  0 hovers") and after.contains("4 waiting")
+  expect after.contains("held 6  tied 0  sold 1  lost 0")
+  expect player.press("\r").contains("No child is waiting beside him.")
+}
+
+test "he ties a bunch to a railing, and takes part of it back" {
+  var player = Player(:windy_quays)
+  expect player.press("t").contains("There's no railing")
+  tied = player.press(right.repeat(3) + "4tt2t")
+  expect tied.contains("Tied here: green, red, red.") and tied.contains("-6 sinks")
+  expect tied.contains(" 1● [2●] 3●●  4")
+  expect player.press("4u").contains("held 5  tied 2  sold 0  lost 0")
+  expect player.press("1u").contains("No yellow balloon is tied here.")
+}
+
+test "he's told when he has let go of a balloon that he needs" {
+  var player = Player()
+  expect not player.press("2xx").contains("There aren't enough")
+  text = player.press("x")
+  expect text.contains("There aren't enough green balloons") and text.count("○") == 3
+}
+
+test "a thorn's toll is shown before the leap" {
+  town = Town.from_map("\n   *\n\nH\n#\n\n\n" + "#".repeat(40))
+  leap = flight.plan(town, town.home, Stock.new([:blue, :red, :red, :red]), :right, :glide)
+  expect words.forecast(leap) == "He lands at ▼. Bursts red!"
 }

@@ -1,6 +1,6 @@
 // What the game says to the player. Each sentence has to fit on one line of the screen.
 import ./app { App }
-import ./day { Refusal }
+import ./day { Day, Refusal }
 import ./flight { Aim, Ending, Flight }
 import ./stock { Stock }
 
@@ -62,6 +62,49 @@ pub fn remark(state: App) -> Text {
   match state.notice {
     :advice => state.round.advice
     :refused(refusal) => excuse(refusal)
-    :nothing => ""
+    :sold(color) => "The {color.name} balloon goes, and a coin drops in his pocket."
+    :nothing => prompt(state.today)
   }
+}
+
+// The most useful thing to know where he's standing.
+fn prompt(today: Day) -> Text {
+  if today.shortage() is some(color) {
+    return "There aren't enough {color.name} balloons left to serve everyone."
+  }
+
+  if today.customer() is some(child) {
+    var sold = copy today
+    _ = sold.sell() catch _ {
+      return "This child wants {child.wants.name}, and he isn't holding one."
+    }
+
+    return "This child wants {child.wants.name}. Enter sells it, and then: {motion(sold.stock.buoyancy())}."
+  }
+
+  if today.railing() is some(railing) {
+    tied = today.stock.colors_at(:tied(railing)).map(color => color.name)
+    if tied.is_empty() {
+      return "A railing. Pick a color with 1 to 4, and t ties it here."
+    }
+
+    return "Tied here: {tied.join(", ")}."
+  }
+
+  if today.waiting().is_empty() { "Everyone has a balloon. Now get him home to ⌂." } else { "" }
+}
+
+// Where all of the balloons are.
+pub fn ledger(carried: Stock) -> Text {
+  var held = 0, tied = 0, sold = 0, lost = 0
+  for balloon in carried.balloons {
+    match balloon.place {
+      :held => held += 1
+      :tied(_) => tied += 1
+      :sold(_) => sold += 1
+      :let_go(_) | :burst(_) => lost += 1
+    }
+  }
+
+  "held {held}  tied {tied}  sold {sold}  lost {lost}"
 }
