@@ -15,9 +15,15 @@ pub type Command =
   | tie
   | untie
   | let_go
+  | undo
+  | restart
+  | next_round
 
 // What the last command came to, if there's anything to say about it.
-pub type Notice = advice | nothing | sold(Color) | refused(Refusal)
+pub type Notice = advice | nothing | sold(Color) | refused(Refusal) | nothing_to_undo
+
+// What undo goes back to.
+data Snapshot { round: Round, today: Day, facing: Side, aim: Aim }
 
 pub type App {
   pub readonly round: Round,
@@ -27,6 +33,9 @@ pub type App {
   // The color that he ties, unties or lets go.
   pub readonly picked: Color = :yellow,
   pub readonly notice: Notice = :advice,
+  past: List<Frozen<Snapshot>> = [],
+  // A run of steps is undone all at once.
+  is_mid_walk: Bool = false,
 }
 
 pub fn App.new(round: Round) -> App { App { round, today: round.morning() } }
@@ -34,8 +43,16 @@ pub fn App.new(round: Round) -> App { App { round, today: round.morning() } }
 pub fn App.preview(self) -> Flight { @today.preview(@facing, @aim) }
 
 pub fn App.obey(edit self, command: Command) {
+  if @today.is_done() and command is not :undo | :restart | :next_round { return }
+
+  before = Snapshot { round: @round, today: @today, facing: @facing, aim: @aim }
   @notice = :nothing
   @attempt(command) catch refusal { @notice = :refused(refusal) }
+  if command is :undo or @today == before.today { return }
+
+  is_step = command is :go(_)
+  if not (is_step and @is_mid_walk) { @past.push(Frozen.of(before)) }
+  @is_mid_walk = is_step
 }
 
 fn App.attempt(edit self, command: Command) {
@@ -50,5 +67,21 @@ fn App.attempt(edit self, command: Command) {
     :tie => @today.tie(@picked)
     :untie => @today.untie(@picked)
     :let_go => @today.let_go(@picked)
+    :undo => @undo()
+    :restart => @begin(@round)
+    :next_round => @begin(@round.next())
   }
+}
+
+// The past is kept, so that a slip of the finger can be undone.
+fn App.begin(edit self, round: Round) { self = App { ..App.new(round), past: @past } }
+
+fn App.undo(edit self) {
+  earlier = @past.pop() else {
+    @notice = :nothing_to_undo
+    return
+  }
+
+  (@round, @today, @facing, @aim) = (earlier.round, earlier.today, earlier.facing, earlier.aim)
+  @is_mid_walk = false
 }

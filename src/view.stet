@@ -12,7 +12,7 @@ const screen_columns = 80
 const screen_rows = 24
 const town_rows = 19
 
-const key_line = "←→ walk  ↑↓ aim  Space leap  Enter sell  1-4 pick  t tie  u untie  q quit"
+const key_line = "←→ walk  ↑↓ aim  Space leap  Enter sell  1-4 pick  t tie  u untie  z undo  q quit"
 
 const bindings: List<(Key, Command)> = [
   (:left, :go(:left)),
@@ -28,6 +28,9 @@ const bindings: List<(Key, Command)> = [
   (:char('t'), :tie),
   (:char('u'), :untie),
   (:char('x'), :let_go),
+  (:char('z'), :undo),
+  (:char('r'), :restart),
+  (:char('n'), :next_round),
 ]
 
 // This runs again after every key or timer, so change the state only inside a handler.
@@ -55,7 +58,7 @@ fn screen(state: App) -> Frame {
     town: state.today.town,
     seller: state.today.spot,
     stock: state.today.stock,
-    preview: state.preview(),
+    preview: if state.today.is_done() { none } else { state.preview() },
   }
 
   var picture = Frame.new((screen_columns, town_rows))
@@ -67,7 +70,16 @@ fn screen(state: App) -> Frame {
   frame.put_frame(0, 1, picture)
   frame.put_row(1, town_rows + 1, sum_line(now.stock))
   put_right(edit frame, town_rows + 1, hand_line(now.stock, state.picked))
-  frame.put_row(1, town_rows + 2, aim_line(state, now))
+  if state.today.is_done() {
+    frame.put(1, town_rows + 2, " {words.farewell(state)} ", Style {
+      color: :yellow,
+      bold: true,
+      reverse: true,
+    })
+  } else {
+    frame.put_row(1, town_rows + 2, aim_line(state, now))
+  }
+
   frame.put(1, town_rows + 3, words.remark(state), Style { bold: state.notice is :refused(_) })
   frame.put(1, town_rows + 4, key_line, Style { dim: true })
   frame

@@ -1,6 +1,7 @@
 // A Session runs the view with no terminal.
 import ./rounds { Round }
-import ./town { Town }
+import ./routes
+import ./town { Side, Town }
 
 const up = "\x1b[A"
 const down = "\x1b[B"
@@ -99,4 +100,61 @@ test "a thorn's toll is shown before the leap" {
   town = Town.from_map("\n   *\n\nH\n#\n\n\n" + "#".repeat(40))
   leap = flight.plan(town, town.home, Stock.new([:blue, :red, :red, :red]), :right, :glide)
   expect words.forecast(leap) == "He lands at ▼. Bursts red!"
+}
+
+test "undo takes back a sale, a leap and then a whole walk" {
+  var player = Player()
+  morning = player.state.today
+  _ = player.press(right.repeat(12))
+  before_leap = player.state.today
+  _ = player.press(" \r" + left + up + "z")
+  expect player.state.today.stock == morning.stock and player.state.today.leaps == 1
+  _ = player.press("z")
+  expect player.state.today == before_leap and player.state.facing == :right
+  _ = player.press("z")
+  expect player.state.today == morning
+  expect player.press("z").contains("There's nothing to undo.")
+}
+
+test "restarting or changing town can be undone" {
+  var player = Player()
+  _ = player.press(" ")
+  played = player.state.today
+  expect player.press(each("r", "n")).contains("leaps 0")
+  expect player.press("z").contains("Market Street") and player.state.today == played
+}
+
+fn Player.face(edit self, side: Side) {
+  if @state.facing != side {
+    _ = @press(if side is :left { left } else { right })
+  }
+}
+
+fn Player.follow_route(edit self) {
+  for (column, deed) in routes.route_for(@state.round) {
+    distance = column - @state.today.spot.column
+    if distance != 0 {
+      @face(if distance < 0 { :left } else { :right })
+    }
+
+    _ = @press((if distance < 0 { left } else { right }).repeat(distance.abs()))
+    match deed {
+      :leap(side, aim) => {
+        @face(side)
+        _ = @press(down.repeat(4) + up.repeat(Int(aim)) + " ")
+      }
+      :sell => _ = @press("\r")
+      :tie(color) => _ = @press("{color.lift}t")
+      :untie(color) => _ = @press("{color.lift}u")
+      :arrive => {}
+    }
+  }
+}
+
+test "each town can be played to its end, where he stays until the next" {
+  round = each(Round.all)
+  var player = Player(round)
+  player.follow_route()
+  expect player.press(left + left + " ").contains("in {round.par} leaps. That's par!")
+  expect player.press("n").contains(round.next().advice)
 }

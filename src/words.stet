@@ -63,14 +63,19 @@ pub fn remark(state: App) -> Text {
     :advice => state.round.advice
     :refused(refusal) => excuse(refusal)
     :sold(color) => "The {color.name} balloon goes, and a coin drops in his pocket."
+    :nothing_to_undo => "There's nothing to undo."
     :nothing => prompt(state.today)
   }
 }
 
 // The most useful thing to know where he's standing.
 fn prompt(today: Day) -> Text {
+  if today.is_done() {
+    return "Press n for the next town, r to try this one again, or q to quit."
+  }
+
   if today.shortage() is some(color) {
-    return "There aren't enough {color.name} balloons left to serve everyone."
+    return "There aren't enough {color.name} balloons left. Press z to undo, or r to restart."
   }
 
   if today.customer() is some(child) {
@@ -92,6 +97,19 @@ fn prompt(today: Day) -> Text {
   }
 
   if today.waiting().is_empty() { "Everyone has a balloon. Now get him home to ⌂." } else { "" }
+}
+
+pub fn farewell(state: App) -> Text {
+  (leaps, par) = (state.today.leaps, state.round.par)
+  verdict = if leaps < par {
+    "That beats par!"
+  } else if leaps == par {
+    "That's par!"
+  } else {
+    "Par is {par}."
+  }
+
+  "Home, with {state.today.stock.coins()} coins, in {leaps.with_noun("leap", "leaps")}. {verdict}"
 }
 
 // Where all of the balloons are.
