@@ -1,8 +1,9 @@
 // The state of the interface, and what the player can do to it. The game's rules are in day.stet.
+import ./animation { Animation }
 import ./day { Day, Refusal }
 import ./flight { Aim, Flight }
 import ./rounds { Round }
-import ./stock { Color }
+import ./stock { Balloon, Color }
 import ./town { Side }
 
 pub type Command =
@@ -33,6 +34,7 @@ pub type App {
   // The color that he ties, unties or lets go.
   pub readonly picked: Color = :yellow,
   pub readonly notice: Notice = :advice,
+  pub readonly animation: Animation? = none,
   past: List<Frozen<Snapshot>> = [],
   // A run of steps is undone all at once.
   is_mid_walk: Bool = false,
@@ -42,7 +44,11 @@ pub fn App.new(round: Round) -> App { App { round, today: round.morning() } }
 
 pub fn App.preview(self) -> Flight { @today.preview(@facing, @aim) }
 
+pub fn App.animate(edit self) { @animation = @animation?.advanced() }
+
+// A command cuts any animation short, so typing ahead does the same as waiting.
 pub fn App.obey(edit self, command: Command) {
+  @animation = none
   if @today.is_done() and command is not :undo | :restart | :next_round { return }
 
   before = Snapshot { round: @round, today: @today, facing: @facing, aim: @aim }
@@ -61,12 +67,16 @@ fn App.attempt(edit self, command: Command) {
     :go(side) => if side == @facing { @today.walk(side) } else { @facing = side }
     :aim_higher => @aim = Aim.all.get(Int(@aim) + 1) else @aim
     :aim_lower => @aim = Aim.all.get(Int(@aim) - 1) else @aim
-    :leap => _ = @today.leap(@facing, @aim)
+    :leap => @animation = :leaping(@today.leap(@facing, @aim), 0)
     :sell => @notice = :sold(@today.sell().wants)
     :pick(color) => @picked = color
     :tie => @today.tie(@picked)
     :untie => @today.untie(@picked)
-    :let_go => @today.let_go(@picked)
+    :let_go => {
+      @today.let_go(@picked)
+      @animation =
+        :escaping(Balloon { color: @picked, place: :let_go(@today.spot) }, @today.spot.row - 3)
+    }
     :undo => @undo()
     :restart => @begin(@round)
     :next_round => @begin(@round.next())

@@ -2,12 +2,19 @@
 import extra/tui { Frame, Style }
 import ./flight { Flight }
 import ./spot { Spot }
-import ./stock { Color, Stock }
+import ./stock { Balloon, Color, Stock }
 import ./town { Backdrop, Cell, Town }
 
 // All that a picture shows. In the middle of a leap, the spot and the stock are those of the
 // moment.
-pub data Scene { town: Frozen<Town>, seller: Spot, stock: Stock, preview: Flight? = none }
+pub data Scene {
+  town: Frozen<Town>,
+  seller: Spot,
+  stock: Stock,
+  preview: Flight? = none,
+  // A balloon that was just let go, and the row that it has risen to.
+  escaping: (Balloon, Int)? = none,
+}
 
 type Rgb = (Int, Int, Int)
 
@@ -182,8 +189,12 @@ fn Scene.paint_children(self, edit frame: Frame) {
 // One that was let go hangs at the top of the sky, and one that burst leaves a rag under its thorn.
 fn Scene.paint_lost_balloons(self, edit frame: Frame) {
   var taken = List<Spot>()
-  for balloon in @stock.balloons {
+  for index, balloon in @stock.balloons {
     (nearest, mark) = match balloon.place {
+      :let_go(from)
+          if @escaping is some((rising, row)) and @stock.balloons.find(rising) == index => {
+        (Spot { ..from, row }, "●")
+      }
       :let_go(from) => (Spot { ..from, row: 0 }, "○")
       :burst(thorn) => (above(thorn, -1), "ʃ")
       :held | :tied(_) | :sold(_) => continue

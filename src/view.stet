@@ -47,6 +47,10 @@ pub fn show(edit state: App) {
       if ui.is_pressed(key) { state.obey(command) }
     }
 
+    if state.animation is some(playing) and ui.every("animation", playing.pause()) {
+      state.animate()
+    }
+
     ui.canvas((edit frame) => {
       frame.put_frame((columns - screen_columns) / 2, (rows - screen_rows) / 2, screen(state))
     })
@@ -54,12 +58,15 @@ pub fn show(edit state: App) {
 }
 
 fn screen(state: App) -> Frame {
-  now = Scene {
+  var now = Scene {
     town: state.today.town,
     seller: state.today.spot,
     stock: state.today.stock,
     preview: if state.today.is_done() { none } else { state.preview() },
   }
+
+  if state.animation is some(playing) { playing.rewind(edit now) }
+  is_in_flight = state.animation is some(:leaping(_, _))
 
   var picture = Frame.new((screen_columns, town_rows))
   now.paint(edit picture)
@@ -70,7 +77,7 @@ fn screen(state: App) -> Frame {
   frame.put_frame(0, 1, picture)
   frame.put_row(1, town_rows + 1, sum_line(now.stock))
   put_right(edit frame, town_rows + 1, hand_line(now.stock, state.picked))
-  if state.today.is_done() {
+  if state.today.is_done() and not is_in_flight {
     frame.put(1, town_rows + 2, " {words.farewell(state)} ", Style {
       color: :yellow,
       bold: true,
@@ -80,7 +87,10 @@ fn screen(state: App) -> Frame {
     frame.put_row(1, town_rows + 2, aim_line(state, now))
   }
 
-  frame.put(1, town_rows + 3, words.remark(state), Style { bold: state.notice is :refused(_) })
+  frame.put(1, town_rows + 3, if is_in_flight { "" } else { words.remark(state) }, Style {
+    bold: state.notice is :refused(_),
+  })
+
   frame.put(1, town_rows + 4, key_line, Style { dim: true })
   frame
 }

@@ -20,6 +20,17 @@ fn Player.press(edit self, keys: Str) -> Text {
   @session.render((edit provider) => with ui.View = edit provider { show(edit @state) }).text()
 }
 
+// Lets any animation run to its end, and returns the screen.
+fn Player.watch(edit self) -> Text {
+  while @state.animation is not none { _ = @next_picture() }
+  @press("")
+}
+
+fn Player.next_picture(edit self) -> Text {
+  @session.advance(@session.next_timeout() else panic("nothing is moving"))
+  @press("")
+}
+
 test "the morning's screen shows the sum and where he would land" {
   var player = Player()
   text = player.press("")
@@ -71,7 +82,8 @@ test "a screen of any size can be drawn" (columns: u8, rows: u8) {
 
 test "a sale is forecast, and changes the sum" {
   var player = Player()
-  before = player.press(right.repeat(12) + " ")
+  _ = player.press(right.repeat(12) + " ")
+  before = player.watch()
   expect before.contains("This child wants green. Enter sells it, and then: 0 hovers.")
   after = player.press("\r")
   expect after.contains("Lift 16 - body 15 - coins 1 =  0 hovers") and after.contains("4 waiting")
@@ -92,7 +104,8 @@ test "he ties a bunch to a railing, and takes part of it back" {
 test "he's told when he has let go of a balloon that he needs" {
   var player = Player()
   expect not player.press("2xx").contains("There aren't enough")
-  text = player.press("x")
+  _ = player.press("x")
+  text = player.watch()
   expect text.contains("There aren't enough green balloons") and text.count("○") == 3
 }
 
@@ -157,4 +170,27 @@ test "each town can be played to its end, where he stays until the next" {
   player.follow_route()
   expect player.press(left + left + " ").contains("in {round.par} leaps. That's par!")
   expect player.press("n").contains(round.next().advice)
+}
+
+fn row_of(text: Str, mark: Str) -> Int? { text.lines().find_where(line => line.contains(mark)) }
+
+test "he's seen on every row of his way up" {
+  var player = Player()
+  var rows: List<Int?> = [row_of(player.press(right.repeat(12) + " "), "Λ")]
+  while player.state.animation is not none { rows.push(row_of(player.next_picture(), "Λ")) }
+  rows.dedup()
+  expect rows == List.filled_by(9, climbed => some(15 - climbed))
+}
+
+test "a balloon that's let go is seen rising" {
+  var player = Player()
+  expect not player.press("x").contains("○")
+  for _ in 0..10 { _ = player.next_picture() }
+  expect player.press("").lines()[2].contains("●")
+  expect row_of(player.next_picture(), "○") == 1
+}
+
+test "a key that's typed during a leap acts where he lands" {
+  var player = Player()
+  expect player.press(right.repeat(12) + " \r").contains("sold 1")
 }
