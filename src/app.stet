@@ -35,6 +35,7 @@ pub type App {
   pub readonly picked: Color = :yellow,
   pub readonly notice: Notice = :advice,
   pub readonly animation: Animation? = none,
+  pub is_reading_help: Bool = false,
   past: List<Frozen<Snapshot>> = [],
   // A run of steps is undone all at once.
   is_mid_walk: Bool = false,

@@ -12,7 +12,7 @@ const screen_columns = 80
 const screen_rows = 24
 const town_rows = 19
 
-const key_line = "←→ walk  ↑↓ aim  Space leap  Enter sell  1-4 pick  t tie  u untie  z undo  q quit"
+const key_line = "←→ walk  ↑↓ aim  Space leap  Enter sell  1-4 pick  t tie  u untie  ? help"
 
 const bindings: List<(Key, Command)> = [
   (:left, :go(:left)),
@@ -54,6 +54,21 @@ pub fn show(edit state: App) {
     ui.canvas((edit frame) => {
       frame.put_frame((columns - screen_columns) / 2, (rows - screen_rows) / 2, screen(state))
     })
+
+    if ui.is_pressed(:char('?')) { state.is_reading_help = true }
+    if state.is_reading_help { help_dialog(edit state) }
+  })
+}
+
+fn help_dialog(edit state: App) {
+  ui.dialog("help", "The Lightest Salesman", width: :fixed(70), () => {
+    for line in words.help.lines() { ui.label(line) }
+    for key in [Key.char(' '), :enter, :escape, :char('?')] {
+      if ui.is_pressed(key) { state.is_reading_help = false }
+    }
+
+    // A dialog takes every key, so this one has to be repeated here.
+    if ui.is_pressed(:char('q')) { ui.quit() }
   })
 }
 

@@ -35,6 +35,7 @@ test "the morning's screen shows the sum and where he would land" {
   var player = Player()
   text = player.press("")
   expect text.contains("Lift 18 - body 15 - coins 0 =  +3 rises")
+  expect text.contains(key_line)
   expect text.contains("He lands at ▼.") and text.contains(Round.market_street.advice)
 }
 
@@ -193,4 +194,18 @@ test "a balloon that's let go is seen rising" {
 test "a key that's typed during a leap acts where he lands" {
   var player = Player()
   expect player.press(right.repeat(12) + " \r").contains("sold 1")
+}
+
+test "the help fits on the screen, and the key that closes it does nothing else" {
+  var player = Player()
+  text = player.press("?")
+  expect words.help.lines().all(line => text.contains(line))
+  expect not player.press(each(" ", "\r", "\x1b", "?")).contains("Press Space to play.")
+  expect player.state.today == Round.market_street.morning()
+}
+
+test "q quits from the help" {
+  var player = Player()
+  _ = player.press("?q")
+  expect player.session.has_quit()
 }

@@ -4,6 +4,26 @@ import ./day { Day, Refusal }
 import ./flight { Aim, Ending, Flight }
 import ./stock { Stock }
 
+pub const help = """
+  Sell each child ☺ the balloon that they want, then go home ⌂.
+
+  His balloons are his lift: yellow 1, green 2, blue 3 and red 4.
+  He weighs {stock.body_weight}, and each sale adds a coin that weighs {stock.coin_weight}.
+  With more lift than weight he rises. With less he sinks.
+  With exactly as much he hovers, and can glide level.
+
+  Wind ‹ › pushes a big bunch hardest. A thorn ✶ bursts a balloon.
+
+  ← →    turn and walk          1-4  pick a color
+  ↑ ↓    aim. He lands at ▼     t    tie one to a railing ╓╥╖
+  Space  leap                   u    untie one
+  Enter  sell                   x    let one go, for good
+
+  z  undo     r  restart     n  next town     q  quit
+
+  Press Space to play.
+  """
+
 pub fn motion(buoyancy: Int) -> Text {
   if buoyancy > 0 {
     "+{buoyancy} rises"

@@ -29,9 +29,15 @@ fn main() {
   :started(child) = exec.start(program, options) else panic("it didn't start")
   terminal = Exec.stream(child, :input) else panic("it has no terminal")
   var screen = tui.Pane.new(80, 24, 0)
-  wait_for(terminal, edit screen, "leaps 0")
+  wait_for(terminal, edit screen, "Press Space to play.")
   terminal.add(" ".bytes)
-  wait_for(terminal, edit screen, "leaps 1")
+  wait_for(terminal, edit screen, "+3 rises")
+
+  // Walk along the street, and leap. The child speaks only once the leap has played to its end.
+  terminal.add(("\x1b[C".repeat(12) + " ").bytes)
+  wait_for(terminal, edit screen, "This child wants green.")
+  terminal.add("\r".bytes)
+  wait_for(terminal, edit screen, "coins 1 =  0 hovers")
   terminal.add("q".bytes)
 
   // Read to the end, since it can't end while the terminal's buffer is full.
