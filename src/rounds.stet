@@ -6,7 +6,7 @@ import ./town { Town }
 // `par` is the number of leaps in the best route that we know of.
 pub table Round | title: Str        | par: Int | advice: Str {
   market_street | "Market Street"   | 4        | "Serve the high places while he's still light, and the cellar last."
-  windy_quays   | "The Windy Quays" | 9        | "Only a hover will cross the water. Tie something up, and come back for it."
+  windy_quays   | "The Windy Quays" | 9        | "Try hovering across the water. Tie something up, and come back for it."
   bell_tower    | "The Bell Tower"  | 17       | "Both roofs need a light seller. A railing can keep some lift for later."
 }
 

@@ -128,7 +128,7 @@ fn sum_line(carried: Stock) -> List<Run> {
   color: tui.Color = if buoyancy > 0 { :cyan } else if buoyancy == 0 { :green } else { :yellow }
   [
     Run { text: "{words.sum(carried)} " },
-    Run { text: " {words.motion(buoyancy)} ", style: Style { color, bold: true, reverse: true } },
+    Run { text: words.motion(buoyancy), style: Style { color, bold: true } },
   ]
 }
 

@@ -34,7 +34,7 @@ fn Player.next_picture(edit self) -> Text {
 test "the morning's screen shows the sum and where he would land" {
   var player = Player()
   text = player.press("")
-  expect text.contains("Lift 18 - body 15 - coins 0 =  +3 rises")
+  expect text.contains("Lift 18 - body 15 - coins 0 = +3 rises")
   expect text.contains(key_line)
   expect text.contains("He lands at ▼.") and text.contains(Round.market_street.advice)
 }
@@ -87,7 +87,7 @@ test "a sale is forecast, and changes the sum" {
   before = player.watch()
   expect before.contains("This child wants green. Enter sells it, and then: 0 hovers.")
   after = player.press("\r")
-  expect after.contains("Lift 16 - body 15 - coins 1 =  0 hovers") and after.contains("4 waiting")
+  expect after.contains("Lift 16 - body 15 - coins 1 = 0 hovers") and after.contains("4 waiting")
   expect after.contains("held 6  tied 0  sold 1  lost 0")
   expect player.press("\r").contains("No child is waiting beside him.")
 }

@@ -37,7 +37,7 @@ fn main() {
   terminal.add(("\x1b[C".repeat(12) + " ").bytes)
   wait_for(terminal, edit screen, "This child wants green.")
   terminal.add("\r".bytes)
-  wait_for(terminal, edit screen, "coins 1 =  0 hovers")
+  wait_for(terminal, edit screen, "coins 1 = 0 hovers")
   terminal.add("q".bytes)
 
   // Read to the end, since it can't end while the terminal's buffer is full.

@@ -12,7 +12,7 @@
  :::::::::    ;;;;;;;;;;;;;;                      ,,,,,,,========    ::::::::::
  :::::oo::    ;;oo;;oo;;oo;;       T    r         ,,,oo,,oo,,,       ::oo::oo::
  :::::::::    ;;;;;;;;;;;;;;     ============     ,,,,,,,,,,,,       ::::::::::
- ::H::::::    ;;;;;;;;;;;;;;   ==            ==   ,,,,,,,,,,,,       ::::::::::
+ ::H::::::    ;;;;;;;;;;;;;;   ##            ##   ,,,,,,,,,,,,       ::::::::::
 #################################            #####################.....#########
 #################################~~~~~~~~~~~~#######################..........##
 #################################~~~~~~~~~~~~#########################......r.##

@@ -12,7 +12,7 @@
   ;;;;;;;;=========                     :::oo:::                =========,,,,,,
   ;;;;;;;;;;;;;;     <<<<<<<<<<<<<<<<<  ::::::::        r          ,,,,,,,,,,,,
   ;;;;;;;;;;;;;;     <<<<<<<<<<<<<<<<<  ::::::::   ===========     ,,,,,,,,,,,,
-  ;;;;;;;;;;;;H;  T  <<<<<<<b<<<<<<<<<  ::g::::: ==           ==   ,,,,,,,,,,,,
+  ;;;;;;;;;;;;H;  T  <<<<<<<b<<<<<<<<<  ::g::::: ##           ##   ,,,,,,,,,,,,
 #######.....#########    ========    ##############           ##################
 #.........###########~~~~~~~##~~~~~~~##############~~~~~~~~~~~##################
 #.g.....#############~~~~~~~##~~~~~~~##############~~~~~~~~~~~##################
