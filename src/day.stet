@@ -1,8 +1,8 @@
 // One day's round of a town, and all that the seller can do on it. An action that's refused
 // changes nothing.
-import ./flight { Aim, Ending, Flight }
+import ./flight { Aim, Ending, Flight, only_bursts }
 import ./spot { Spot }
-import ./stock { Color, Stock }
+import ./stock { Color, Stock, follows, one_moved }
 import ./town { Child, Side, Town }
 
 pub type Day {
@@ -10,6 +10,34 @@ pub type Day {
   pub readonly stock: Stock,
   pub readonly spot: Spot,
   pub readonly leaps: Size = 0,
+}
+  // He's never left in the air, in the water or in a wall.
+  claim @town.can_stand(@spot)
+
+  // A sold balloon is with a child who wanted that color, and a tied one is on a railing.
+  claim every balloon in @stock.balloons {
+    match balloon.place {
+      :sold(spot) => @town.children.has(Child { spot, wants: balloon.color })
+      :tied(spot) => @town.railings.has(spot)
+      :held | :let_go(_) | :burst(_) => true
+    }
+  }
+
+  // No balloon appears, vanishes or changes color, and none comes back once it's sold or lost.
+  claim every method { follows(old @stock.balloons, @stock.balloons) }
+
+  // A tied balloon stays where it is, until he takes it back from beside its railing.
+  claim every method {
+    every i in 0..(old @stock.balloons).size {
+      if (old @stock.balloons)[i].place is :tied(railing) {
+        @stock.balloons[i].place == :tied(railing)
+          or (@stock.balloons[i].place is :held and is_in_reach(old @spot, railing))
+      }
+    }
+  }
+
+spec fn is_in_reach(seller: Spot, thing: Spot) -> Bool {
+  thing.row == seller.row and seller.column - 1 <= thing.column <= seller.column + 1
 }
 
 pub type Refusal =
@@ -22,12 +50,18 @@ pub type Refusal =
   | not_tied_here(Color)
 
 pub fn Day.new(take town: Town, colors: [Color]) -> Day {
+  require town.can_stand(town.home)
+
   spot = town.home
   Day { town: Frozen.of(town), stock: Stock.new(colors), spot }
 }
 
 // He holds on to things as he walks, so he never floats off. But he can't pull himself downstairs.
 pub fn Day.walk(edit self, side: Side) {
+  claim @stock == old @stock
+  claim if @spot.row > old @spot.row { @stock.buoyancy() < 0 }
+  claim if fails { self == old self }
+
   next = @town.step_from(@spot, side) else fail Refusal.no_way_on
   if next.row > @spot.row and @stock.buoyancy() >= 0 { fail Refusal.too_light_for_stairs }
   @spot = next
@@ -39,6 +73,15 @@ pub fn Day.preview(self, side: Side, aim: Aim) -> Flight {
 
 // He only makes a leap that has a landing place.
 pub fn Day.leap(edit self, side: Side, aim: Aim) -> Flight {
+  claim succeeds == ((old self).preview(side, aim).ending is :landed)
+  claim if succeeds {
+    @spot == (old self).preview(side, aim).end().spot
+      and @stock == (old self).preview(side, aim).end().stock
+      and only_bursts(old @stock, @stock)
+  } else {
+    self == old self
+  }
+
   shown = @preview(side, aim)
   if shown.ending is not :landed { fail Refusal.no_landing(shown.ending) }
   end = shown.end()
@@ -50,6 +93,10 @@ fn is_beside(a: Spot, b: Spot) -> Bool { a.row == b.row and (a.column - b.column
 
 // The child within his reach who's still waiting.
 pub fn Day.customer(self) -> Child? {
+  claim (result is not none) == any child in @town.children {
+    is_in_reach(@spot, child.spot) and not @stock.has_served(child.spot)
+  }
+
   @town.children.first_where(
     child => is_beside(child.spot, @spot) and not @stock.has_served(child.spot)
   )
@@ -57,26 +104,60 @@ pub fn Day.customer(self) -> Child? {
 
 // The railing within his reach.
 pub fn Day.railing(self) -> Spot? {
+  claim (result is not none) == any railing in @town.railings { is_in_reach(@spot, railing) }
+
   @town.railings.first_where(railing => is_beside(railing, @spot))
 }
 
 pub fn Day.sell(edit self) -> Child {
+  claim succeeds == ((old self).customer() is some(child) and (old @stock).has(child.wants, :held))
+  claim if succeeds {
+    is_in_reach(@spot, result.spot)
+      and one_moved(old @stock.balloons, @stock.balloons, result.wants, :held, :sold(result.spot))
+      and @stock.coins() == (old @stock).coins() + 1
+      and @stock.buoyancy() == (old @stock).buoyancy() - result.wants.lift - 1
+  } else {
+    self == old self
+  }
+
   child = @customer() else fail Refusal.nobody_waiting
   if not @stock.hand_over(child.wants, :sold(child.spot)) { fail Refusal.not_holding(child.wants) }
   child
 }
 
 pub fn Day.tie(edit self, color: Color) {
+  claim succeeds == (@railing() is not none and (old @stock).has(color, :held))
+  claim if succeeds {
+    @railing() is some(railing)
+      and one_moved(old @stock.balloons, @stock.balloons, color, :held, :tied(railing))
+  } else {
+    self == old self
+  }
+
   railing = @railing() else fail Refusal.no_railing
   if not @stock.hand_over(color, :tied(railing)) { fail Refusal.not_holding(color) }
 }
 
 pub fn Day.untie(edit self, color: Color) {
+  claim succeeds == (@railing() is some(railing) and (old @stock).has(color, :tied(railing)))
+  claim if succeeds {
+    @railing() is some(railing)
+      and one_moved(old @stock.balloons, @stock.balloons, color, :tied(railing), :held)
+  } else {
+    self == old self
+  }
+
   railing = @railing() else fail Refusal.no_railing
   if not @stock.untie(color, railing) { fail Refusal.not_tied_here(color) }
 }
 
 pub fn Day.let_go(edit self, color: Color) {
+  claim if succeeds {
+    one_moved(old @stock.balloons, @stock.balloons, color, :held, :let_go(@spot))
+  } else {
+    self == old self
+  }
+
   if not @stock.hand_over(color, :let_go(@spot)) { fail Refusal.not_holding(color) }
 }
 
@@ -93,4 +174,11 @@ pub fn Day.shortage(self) -> Color? {
   })
 }
 
-pub fn Day.is_done(self) -> Bool { @spot == @town.home and @waiting().is_empty() }
+pub fn Day.is_done(self) -> Bool {
+  claim result
+    == (@spot == @town.home and every child in @town.children {
+      any balloon in @stock.balloons { balloon.place == :sold(child.spot) }
+    })
+
+  @spot == @town.home and @waiting().is_empty()
+}

@@ -56,10 +56,35 @@ fn crossing(offset: Int) -> Int {
   if offset > half_cell { 1 } else if offset < -half_cell { -1 } else { 0 }
 }
 
+// He moves one cell at a time, and never into a wall. He goes down only if he's heavier than his
+// lift, and up only if `may_rise`.
+pub spec fn is_fair_move(town: Town, from: Step, to: Step, may_rise: Bool) -> Bool {
+  town.has_room(to.spot)
+    and (to.spot.column - from.spot.column).abs() + (to.spot.row - from.spot.row).abs() == 1
+    and (to.spot.row <= from.spot.row or from.stock.buoyancy() < 0)
+    and (to.spot.row >= from.spot.row or may_rise)
+}
+
+// Only thorns have changed the stock.
+pub spec fn only_bursts(before: Stock, after: Stock) -> Bool {
+  after.balloons.size == before.balloons.size and every i in 0..before.balloons.size {
+    after.balloons[i] == before.balloons[i]
+      or (before.balloons[i].place is :held
+        and after.balloons[i].place is :burst(_)
+        and after.balloons[i].color == before.balloons[i].color)
+  }
+}
+
 // Moves him into a cell, and returns how the flight ends if it ends there. A thorn bursts his
 // biggest balloon when he first touches it.
 fn enter(edit path: List<Step>, town: Town, spot: Spot, tick: Int) -> Ending? {
   require path.size > 0
+
+  claim path.size == old path.size + 1 and every i in 0..old path.size { path[i] == (old path)[i] }
+  claim path[path.size - 1].spot == spot
+  claim only_bursts(path[path.size - 2].stock, path[path.size - 1].stock)
+  claim path[path.size - 1].stock.buoyancy() <= path[path.size - 2].stock.buoyancy()
+  claim (result == some(Ending.landed)) == town.can_stand(spot)
 
   last = path[path.size - 1]
   var stock = copy last.stock
@@ -78,12 +103,29 @@ fn biggest_held(stock: Stock) -> Color? { stock.colors_at(:held).max_by(color =>
 
 // He lands on the first place that his feet find, whether he's going up, across or down.
 pub fn plan(town: Town, from: Spot, stock: Stock, side: Side, aim: Aim) -> Flight {
+  claim result.path[0].spot == from
+  claim if result.ending is :landed { town.can_stand(result.end().spot) }
+  claim only_bursts(stock, result.end().stock)
+  claim every i in 1..result.path.size {
+    is_fair_move(town, result.path[i - 1], result.path[i], aim.upward > 0 or stock.buoyancy() > 0)
+  }
+
   var path: List<Step> = [Step { spot: from, tick: 0, stock }]
   var spot = from, climb = aim.upward
 
   // How far he is from the middle of his cell, upward and to the right.
   var height = 0, shift = 0
   for tick in 1..max_ticks {
+    invariant path.size > 0 and path[0].spot == from and path[path.size - 1].spot == spot
+    invariant only_bursts(stock, path[path.size - 1].stock)
+    invariant path[path.size - 1].stock.buoyancy() <= stock.buoyancy()
+    invariant -half_cell <= height <= half_cell and -top_speed <= climb <= top_speed
+    invariant climb >= 0 or path[path.size - 1].stock.buoyancy() < 0
+    invariant climb <= 0 or aim.upward > 0 or stock.buoyancy() > 0
+    invariant every i in 1..path.size {
+      is_fair_move(town, path[i - 1], path[i], aim.upward > 0 or stock.buoyancy() > 0)
+    }
+
     height += climb
     up = crossing(height)
     if up != 0 {

@@ -91,8 +91,8 @@ pub fn Stock.buoyancy(self) -> Int { @lift() - @weight() }
 
 // Gives up a balloon from his hand. Returns false if he isn't holding that color.
 pub fn Stock.hand_over(edit self, color: Color, to: Place) -> Bool {
-  require to is not :held
-  require if to is :sold(child) { not @has_served(child) }
+  proved require to is not :held
+  proved require if to is :sold(child) { not @has_served(child) }
 
   claim result == (old self).has(color, :held)
   claim if result {
