@@ -10,3 +10,16 @@ None.
 4. **A sale is fair.** A child buys one balloon, of the color that they want. I lose its lift and gain one coin.
 5. **What I tie up waits for me.** It stays on that railing until I come back for it.
 6. **The day ends at home, with everyone served,** and every town has a route that does it.
+
+## Other rules
+- A leap that would end in the open sky, in water or stuck in the air is refused, so he can't fall or be hurt.
+- A leap ends at the first footing that his feet reach, even on the way up. Balconies, bridges and roofs can be passed through from below, and dropped through from above. Stone can't, and he slides along it.
+- He can walk whatever his buoyancy is, but never off an edge. He can go down a step only while he sinks.
+- He can reach a child or a railing from its own cell, or from the next one on either side.
+- A railing holds any number of balloons. He needn't collect them, or sell any spares, to finish.
+- A balloon that's let go hangs at the top of the sky (○), and a burst one leaves a rag under its thorn (ʃ).
+- He's told when he has lost a balloon that a child needs. He isn't told when he has grown too heavy to reach someone.
+- Undo has no limit. It takes back a run of steps at once, and also takes back a restart or a change of town.
+- Any town can be chosen at any time, and nothing is saved between runs.
+- A key that's pressed during a leap skips the rest of its animation, and acts where he lands.
+- In a window under 80 by 24 the game waits, since a landing place could be off the screen.
