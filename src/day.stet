@@ -23,6 +23,8 @@ pub type Day {
     }
   }
 
+  claim every method { @town == old @town }
+
   // No balloon appears, vanishes or changes color, and none comes back once it's sold or lost.
   claim every method { follows(old @stock.balloons, @stock.balloons) }
 

@@ -209,3 +209,10 @@ test "q quits from the help" {
   _ = player.press("?q")
   expect player.session.has_quit()
 }
+
+test "a wasted leap counts against par" {
+  var player = Player()
+  _ = player.press(down + " ")  // A glide along the street takes him only to the next cell.
+  player.follow_route()
+  expect player.press("").contains("Home, with 5 coins, in 5 leaps. Par is 4.")
+}
