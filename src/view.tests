@@ -1,6 +1,7 @@
 // A Session runs the view with no terminal.
 import ./rounds { Round }
 import ./routes
+import ./spot { Spot }
 import ./town { Side, Town }
 
 const up = "\x1b[A"
@@ -215,4 +216,34 @@ test "a wasted leap counts against par" {
   _ = player.press(down + " ")  // A glide along the street takes him only to the next cell.
   player.follow_route()
   expect player.press("").contains("Home, with 5 coins, in 5 leaps. Par is 4.")
+}
+
+// The picture of the town, without the lines above and below it.
+fn picture_in(text: Str) -> Text { text.lines()[1..=town_rows].join("\n") }
+
+fn shows_seller(text: Str) -> Bool { ["☻", "Λ"].all(mark => picture_in(text).count(mark) == 1) }
+
+test "a leap to the very top of the bell tower is refused, with the reason" {
+  var player = Player()
+  _ = player.press("nn" + up + " " + down + "3x")
+  aimed = player.watch()
+  expect aimed.contains("He'd land out of sight.") and not picture_in(aimed).contains("▼")
+
+  before = player.state.today
+  text = player.press(" ")
+  expect player.state.today == before and shows_seller(text)
+  expect text.contains("He'd land out of sight. He stays put")
+}
+
+test "he can't walk up the bell tower and out of the picture" {
+  var player = Player()
+  _ = player.press("n")
+  to_the_tower: List<Str> = ["n", right, up, " ", down, down, "\r", right, right, " "]
+  for key in to_the_tower + List.filled(4, right) {
+    _ = player.press(key)
+    expect shows_seller(player.watch())
+  }
+
+  expect player.press("").contains("He'd be out of sight up there.")
+  expect player.state.today.spot == Spot { column: 41, row: 1 }
 }
