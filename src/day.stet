@@ -14,6 +14,9 @@ pub type Day {
   // He's never left in the air, in the water or in a wall.
   claim @town.can_stand(@spot)
 
+  // His feet, and his head in the row above them, are inside the map, which is what's drawn.
+  claim 0 <= @spot.column < @town.columns and 0 <= @spot.row - 1 and @spot.row < @town.cells.size
+
   // A sold balloon is with a child who wanted that color, and a tied one is on a railing.
   claim every balloon in @stock.balloons {
     match balloon.place {
@@ -52,7 +55,7 @@ pub type Refusal =
   | not_tied_here(Color)
 
 pub fn Day.new(take town: Town, colors: [Color]) -> Day {
-  require town.can_stand(town.home)
+  require town.can_stand(town.home), town.home.row >= 1
 
   spot = town.home
   Day { town: Frozen.of(town), stock: Stock.new(colors), spot }
