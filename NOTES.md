@@ -10,9 +10,11 @@ None.
 4. **A sale is fair.** A child buys one balloon, of the color that they want. I lose its lift and gain one coin.
 5. **What I tie up waits for me.** It stays on that railing until I come back for it.
 6. **The day ends at home, with everyone served,** and every town has a route that does it.
+7. **Wherever he stands, I can see him,** head and feet, and I can see where his leap will land before I make it.
 
 ## Other rules
 - A leap that would end in the open sky, in water or stuck in the air is refused, so he can't fall or be hurt.
+- A step or a leap that would leave his head above the picture is refused, with the reason. So he can stand on the bell tower's shoulders, but no higher. In mid-leap he may pass above the picture.
 - A leap ends at the first footing that his feet reach, even on the way up. Balconies, bridges and roofs can be passed through from below, and dropped through from above. Stone can't, and he slides along it.
 - He can walk whatever his buoyancy is, but never off an edge. He can go down a step only while he sinks.
 - He can reach a child or a railing from its own cell, or from the next one on either side.

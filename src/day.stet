@@ -3,7 +3,7 @@
 import ./flight { Aim, Ending, Flight, only_bursts }
 import ./spot { Spot }
 import ./stock { Color, Stock, follows, one_moved }
-import ./town { Child, Side, Town }
+import ./town { Child, Side, Town, is_in_sight }
 
 pub type Day {
   pub readonly town: Frozen<Town>,
@@ -47,6 +47,7 @@ spec fn is_in_reach(seller: Spot, thing: Spot) -> Bool {
 
 pub type Refusal =
   | no_way_on
+  | too_high_to_see
   | too_light_for_stairs
   | no_landing(Ending)
   | nobody_waiting
@@ -55,7 +56,7 @@ pub type Refusal =
   | not_tied_here(Color)
 
 pub fn Day.new(take town: Town, colors: [Color]) -> Day {
-  require town.can_stand(town.home), town.home.row >= 1
+  require town.can_stand(town.home), is_in_sight(town.home)
 
   spot = town.home
   Day { town: Frozen.of(town), stock: Stock.new(colors), spot }
@@ -68,6 +69,7 @@ pub fn Day.walk(edit self, side: Side) {
   claim if fails { self == old self }
 
   next = @town.step_from(@spot, side) else fail Refusal.no_way_on
+  if not is_in_sight(next) { fail Refusal.too_high_to_see }
   if next.row > @spot.row and @stock.buoyancy() >= 0 { fail Refusal.too_light_for_stairs }
   @spot = next
 }

@@ -4,7 +4,7 @@
 // thousandths of a cell, and a speed is the distance covered in one tick.
 import ./spot { Spot }
 import ./stock { Color, Stock }
-import ./town { Side, Town }
+import ./town { Side, Town, is_in_sight }
 
 const cell_size = 1000
 const half_cell = cell_size / 2
@@ -34,7 +34,8 @@ pub table Aim | across: Int | upward: Int {
 // A cell that he passes through, and his balloons as he leaves it.
 pub data Step { spot: Spot, tick: Int, stock: Stock }
 
-pub type Ending = landed | blown_away | in_water | stranded
+// With `out_of_sight` he would find footing, but too high up for all of him to be in the picture.
+pub type Ending = landed | out_of_sight | blown_away | in_water | stranded
 
 // The path starts where he stood.
 pub data Flight { path: List<Step>, ending: Ending } where path.size > 0
@@ -75,6 +76,10 @@ pub spec fn only_bursts(before: Stock, after: Stock) -> Bool {
   }
 }
 
+fn touchdown(footing: Spot) -> Ending {
+  if is_in_sight(footing) { :landed } else { :out_of_sight }
+}
+
 // Moves him into a cell, and returns how the flight ends if it ends there. A thorn bursts his
 // biggest balloon when he first touches it.
 fn enter(edit path: List<Step>, town: Town, spot: Spot, tick: Int) -> Ending? {
@@ -84,7 +89,8 @@ fn enter(edit path: List<Step>, town: Town, spot: Spot, tick: Int) -> Ending? {
   claim path[path.size - 1].spot == spot
   claim only_bursts(path[path.size - 2].stock, path[path.size - 1].stock)
   claim path[path.size - 1].stock.buoyancy() <= path[path.size - 2].stock.buoyancy()
-  claim (result == some(Ending.landed)) == town.can_stand(spot)
+  claim (result is some(:landed | :out_of_sight)) == town.can_stand(spot)
+  claim (result == some(Ending.landed)) == (town.can_stand(spot) and is_in_sight(spot))
 
   last = path[path.size - 1]
   var stock = copy last.stock
@@ -94,7 +100,7 @@ fn enter(edit path: List<Step>, town: Town, spot: Spot, tick: Int) -> Ending? {
 
   is_rising = stock.buoyancy() > 0
   path.push(Step { spot, tick, stock })
-  if town.can_stand(spot) { return :landed }
+  if town.can_stand(spot) { return touchdown(spot) }
   if town.tile(spot.column, spot.row) is :water { return :in_water }
   if spot.row < 0 and is_rising { :blown_away } else { none }
 }
@@ -104,7 +110,8 @@ fn biggest_held(stock: Stock) -> Color? { stock.colors_at(:held).max_by(color =>
 // He lands on the first place that his feet find, whether he's going up, across or down.
 pub fn plan(town: Town, from: Spot, stock: Stock, side: Side, aim: Aim) -> Flight {
   claim result.path[0].spot == from
-  claim if result.ending is :landed { town.can_stand(result.end().spot) }
+  claim (result.ending is :landed)
+    == (town.can_stand(result.end().spot) and result.end().spot.row >= 1)
   claim only_bursts(stock, result.end().stock)
   claim every i in 1..result.path.size {
     is_fair_move(town, result.path[i - 1], result.path[i], aim.upward > 0 or stock.buoyancy() > 0)
@@ -157,5 +164,5 @@ pub fn plan(town: Town, from: Spot, stock: Stock, side: Side, aim: Aim) -> Fligh
     }
   }
 
-  Flight { path, ending: if town.can_stand(spot) { :landed } else { :stranded } }
+  Flight { path, ending: if town.can_stand(spot) { touchdown(spot) } else { :stranded } }
 }

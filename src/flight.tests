@@ -64,6 +64,13 @@ test "he catches the first ledge on his way up" {
   expect leap(town, 5, :straight_up).end().spot == town.railings[0]
 }
 
+test "he lands only where his head would be in the picture" {
+  (sky_rows, ending) = each((0, Ending.out_of_sight), (1, Ending.out_of_sight), (2, Ending.landed))
+  town = Town.from_map("\n".repeat(sky_rows) + "=\n\nH\n#")
+  flight = leap(town, 0, :straight_up)
+  expect flight.ending == ending and flight.end().spot.row == sky_rows - 1
+}
+
 test "the wind carries a big bunch further than a small one" {
   town = square(">")
   expect leap(town, -15, :drop).end().spot.column == 40

@@ -119,6 +119,9 @@ pub fn Town.can_stand(self, spot: Spot) -> Bool {
     and @tile(spot.column, spot.row + 1) is :wall | :ledge | :roof
 }
 
+// The picture ends at the map's top row, and his head is a row above his feet.
+pub fn is_in_sight(spot: Spot) -> Bool { spot.row >= 1 }
+
 // Where one step to that side takes him: straight on, or else up or down one stair.
 pub fn Town.step_from(self, spot: Spot, side: Side) -> Spot? {
   claim if result is some(next) {

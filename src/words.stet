@@ -47,10 +47,11 @@ pub table aim_name(aim: Aim) -> Str {
 }
 
 table outcome(ending: Ending) -> Str {
-  :landed     => "He lands at ▼."
-  :blown_away => "He'd float away."
-  :in_water   => "He'd fall in the water."
-  :stranded   => "He'd be stuck in the air."
+  :landed       => "He lands at ▼."
+  :out_of_sight => "He'd land out of sight."
+  :blown_away   => "He'd float away."
+  :in_water     => "He'd fall in the water."
+  :stranded     => "He'd be stuck in the air."
 }
 
 pub fn forecast(leap: Flight) -> Text {
@@ -69,6 +70,7 @@ pub fn forecast(leap: Flight) -> Text {
 fn excuse(refusal: Refusal) -> Text {
   match refusal {
     :no_way_on => "He can't walk any further that way."
+    :too_high_to_see => "He'd be out of sight up there. He can't climb any higher."
     :too_light_for_stairs => "He's too light to go down steps. He has to sink for that."
     :no_landing(ending) => "{outcome(ending)} He stays put until a leap has a landing place."
     :nobody_waiting => "No child is waiting beside him."
