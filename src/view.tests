@@ -235,10 +235,11 @@ test "a leap to the very top of the bell tower is refused, with the reason" {
   expect text.contains("He'd land out of sight. He stays put")
 }
 
+// From the first town, these make a sale in the bell tower's, and glide to the tower.
+const to_the_tower: List<Str> = ["n", "n", right, up, " ", down, down, "\r", right, right, " "]
+
 test "he can't walk up the bell tower and out of the picture" {
   var player = Player()
-  _ = player.press("n")
-  to_the_tower: List<Str> = ["n", right, up, " ", down, down, "\r", right, right, " "]
   for key in to_the_tower + List.filled(4, right) {
     _ = player.press(key)
     expect shows_seller(player.watch())
@@ -246,4 +247,11 @@ test "he can't walk up the bell tower and out of the picture" {
 
   expect player.press("").contains("He'd be out of sight up there.")
   expect player.state.today.spot == Spot { column: 41, row: 1 }
+}
+
+test "the warning doesn't hide his head when he's at the top of the picture" {
+  var player = Player()
+  text = player.press(to_the_tower.join("") + up.repeat(4))
+  expect text.contains("He'd float away.")
+  expect shows_seller(text) and picture_in(text).count("!") == 1
 }
