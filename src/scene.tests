@@ -1,3 +1,7 @@
+import ./flight { Aim }
+import ./rounds { Round }
+import ./town { Side }
+
 const courtyard = """
 
 
@@ -62,4 +66,51 @@ test "a leap with no landing place has a warning instead" {
   scene.stock = Stock.new(List.filled(4, Color.red))
   scene.preview = flight.plan(scene.town, scene.seller, scene.stock, :right, :straight_up)
   expect mark_at(scene, 1, 0) == '!' and not picture(scene).contains("▼")
+}
+
+// Every place that he might walk to or land on. Day's claims rule out the top row.
+fn standing_places(town: Town) -> List<Spot> {
+  var places = List<Spot>()
+  for row in 1..town.cells.size {
+    for column in 0..town.columns {
+      if town.can_stand(Spot { column, row }) { places.push(Spot { column, row }) }
+    }
+  }
+
+  places
+}
+
+fn spots_of(mark: Str, picture: Str) -> List<Spot> {
+  var spots = List<Spot>()
+  for row, line in picture.lines() {
+    pieces = line.split_text(mark).map(piece => piece.char_count())
+    var column = -1
+    for width in pieces[..pieces.size - 1] {
+      column += width + 1
+      spots.push(Spot { column, row })
+    }
+  }
+
+  spots
+}
+
+// He's all there, and so is the one mark that says how his leap would end.
+fn expect_seller_and_his_aim(scene: Scene, shown: Str) {
+  expect spots_of("Λ", shown) == [scene.seller]
+  expect spots_of("☻", shown) == [Spot { ..scene.seller, row: scene.seller.row - 1 }]
+
+  leap = scene.preview else panic("he isn't aiming")
+  (lands, end) = (leap.ending is :landed, leap.end().spot)
+  landing: List<Spot> = if lands and end != scene.seller { [end] } else { [] }
+  expect spots_of("▼", shown) == landing
+  expect shown.count("!") == if lands { 0 } else { 1 }
+}
+
+test "he and the end of his leap are seen from every standing place" {
+  (town, side, aim) = (each(Round.all).morning().town, each(Side.all), each(Aim.all))
+  stock = Stock.new([:red, :red, :red, each(:green, :blue, :red)])  // He sinks, hovers or rises.
+  for seller in standing_places(town) {
+    scene = Scene { town, seller, stock, preview: flight.plan(town, seller, stock, side, aim) }
+    expect_seller_and_his_aim(scene, picture(scene))
+  }
 }
