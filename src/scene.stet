@@ -1,6 +1,7 @@
 // Paints the town and everyone in it. The frame's cells are the town's cells.
 import extra/tui { Frame, Style }
 import ./flight { Flight }
+import ./layout { Area }
 import ./spot { Spot }
 import ./stock { Balloon, Color, Stock }
 import ./town { Backdrop, Cell, Town }
@@ -104,6 +105,19 @@ fn put_badge(edit frame: Frame, spot: Spot, text: Str, rgb: Rgb) {
 
 fn above(spot: Spot, rows: Int) -> Spot { Spot { ..spot, row: spot.row - rows } }
 
+fn Scene.area(self) -> Area { Area { columns: @town.columns, rows: @town.cells.size } }
+
+// The cells of the seller, the children, and the numbers of those who are waiting.
+fn Scene.people(self) -> List<Spot> {
+  var spots: List<Spot> = [@seller, above(@seller, 1)]
+  for child in @town.children {
+    spots.push(child.spot)
+    if not @stock.has_served(child.spot) { spots.push(above(child.spot, 1)) }
+  }
+
+  spots
+}
+
 pub fn Scene.paint(self, edit frame: Frame) {
   @paint_scenery(edit frame)
   if @preview is some(leap) { @paint_arc(edit frame, leap) }
@@ -149,7 +163,7 @@ fn Scene.paint_landing(self, edit frame: Frame, leap: Flight) {
   if leap.ending is :landed {
     if end != @seller { put_badge(edit frame, end, "▼", chalk) }
   } else {
-    @put(edit frame, Spot { ..end, row: max(end.row, 0) }, "!", warning)
+    @put(edit frame, @area().nearest_free(end, @people()), "!", warning)
   }
 }
 
