@@ -1,4 +1,5 @@
 // A Session runs the view with no terminal.
+import ./pictures
 import ./rounds { Round }
 import ./routes
 import ./spot { Spot }
@@ -9,7 +10,7 @@ const down = "\x1b[B"
 const right = "\x1b[C"
 const left = "\x1b[D"
 
-type Player { state: App, session: ui.Session }
+type Player { state: App, session: ui.Session, typed: List<Text> = [] }
 
 fn Player.new(round: Round = :market_street, size: (Int, Int) = (80, 24)) -> Player {
   Player { state: App.new(round), session: ui.Session.new(size) }
@@ -17,8 +18,13 @@ fn Player.new(round: Round = :market_street, size: (Int, Int) = (80, 24)) -> Pla
 
 // Returns the text on the screen after these keys are typed.
 fn Player.press(edit self, keys: Str) -> Text {
+  @typed.push(keys)
   @session.send_keys(keys)
-  @session.render((edit provider) => with ui.View = edit provider { show(edit @state) }).text()
+  @render().text()
+}
+
+fn Player.render(edit self) -> Frame {
+  @session.render((edit provider) => with ui.View = edit provider { show(edit @state) })
 }
 
 // Lets any animation run to its end, and returns the screen.
@@ -152,7 +158,10 @@ fn Player.follow_route(edit self) {
       @face(if distance < 0 { :left } else { :right })
     }
 
-    _ = @press((if distance < 0 { left } else { right }).repeat(distance.abs()))
+    for _ in 0..distance.abs() {
+      _ = @press(if distance < 0 { left } else { right })
+    }
+
     match deed {
       :leap(side, aim) => {
         @face(side)
@@ -254,4 +263,74 @@ test "the warning doesn't hide his head when he's at the top of the picture" {
   text = player.press(to_the_tower.join("") + up.repeat(4))
   expect text.contains("He'd float away.")
   expect shows_seller(text) and picture_in(text).count("!") == 1
+}
+
+// How many ●, ○ and ʃ there are in the picture.
+fn balloon_counts(text: Str) -> List<Int> {
+  ["●", "○", "ʃ"].map(mark => picture_in(text).count(mark))
+}
+
+// The cells of the town that show this mark in this color.
+fn Player.sees(edit self, mark: Char, color: Color) -> List<Spot> {
+  pictures.balloons_in(@render(), mark, color)
+    .map(spot => Spot { ..spot, row: spot.row - 1 })
+    .filter(spot => 0 <= spot.row < town_rows)
+}
+
+test "a balloon that's let go on a high roof is seen beside his bunch" {
+  var player = Player()
+  _ = player.press("nn" + up + " " + down + "3x")
+  expect balloon_counts(player.watch()) == [6, 1, 0]
+  expect player.sees('○', :blue) == [Spot { column: 9, row: 0 }]
+}
+
+test "his bunch stays in the picture on the way up the bell tower" {
+  var player = Player()
+  for key in to_the_tower + List.filled(4, right) {
+    _ = player.press(key)
+    expect balloon_counts(player.watch()) == [7, 0, 0]
+  }
+}
+
+test "a lost balloon is seen beside the warning" {
+  var player = Player()
+  _ = player.press(right.repeat(8) + "2x" + up + up)
+  text = player.watch()
+  expect text.contains("He'd float away.") and picture_in(text).count("!") == 1
+  expect balloon_counts(text) == [6, 1, 0]
+  expect player.sees('○', :green) == [Spot { column: 12, row: 0 }]
+}
+
+test "a balloon that he has just tied is seen by the railing" {
+  var player = Player()
+  text = player.press("n" + right.repeat(4) + "4t")
+  expect text.contains("held 6  tied 1") and balloon_counts(text) == [7, 0, 0]
+  expect player.sees('●', :red) == [Spot { column: 19, row: 11 }, Spot { column: 19, row: 13 }]
+}
+
+test "held and sold balloons are all seen from the highest roof" {
+  var player = Player()
+  _ = player.press(right.repeat(12) + " \r ")
+  text = player.watch()
+  expect text.contains("held 6  tied 0  sold 1") and balloon_counts(text) == [7, 0, 0]
+  expect player.sees('●', :green).has(Spot { column: 28, row: 5 })
+}
+
+test "his bunch makes room for a child on the balcony above" {
+  var player = Player()
+  text = player.press("n" + right + right)
+  expect balloon_counts(text) == [7, 0, 0]
+  expect [9, 10].map(row => picture_in(text).lines()[row].char_list()[16]) == ['1', '☺']
+}
+
+test "all seven balloons are seen at each point of a winning route" {
+  round = each(Round.all)
+  var guide = Player(round), player = Player(round)
+  guide.follow_route()
+  for keys in guide.typed {
+    _ = player.press(keys)
+    expect balloon_counts(player.watch()).sum() == 7
+  }
+
+  expect player.state.today.is_done() and player.state.today.leaps == [4, 9, 17][Int(round)]
 }
