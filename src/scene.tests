@@ -1,5 +1,8 @@
+import ./day { Day }
 import ./flight { Aim }
+import ./pictures
 import ./rounds { Round }
+import ./stock { Place }
 import ./town { Side }
 
 const courtyard = """
@@ -25,11 +28,13 @@ fn courtyard_scene() -> Scene {
   }
 }
 
-fn picture(scene: Scene) -> Text {
+fn painted(scene: Scene) -> Frame {
   var frame = Frame.new((scene.town.columns, scene.town.cells.size))
   scene.paint(edit frame)
-  frame.text()
+  frame
 }
+
+fn picture(scene: Scene) -> Text { painted(scene).text() }
 
 fn mark_at(scene: Scene, column: Int, row: Int) -> Char {
   picture(scene).lines()[row].char_list()[column]
@@ -113,4 +118,121 @@ test "he and the end of his leap are seen from every standing place" {
     scene = Scene { town, seller, stock, preview: flight.plan(town, seller, stock, side, aim) }
     expect_seller_and_his_aim(scene, picture(scene))
   }
+}
+
+// What becomes of a balloon. It all happens as near to the seller as it can, to crowd the picture.
+type Fate = held | tied | sold | let_go(Offset) | burst
+type Offset = Int where -2 <= it <= 2
+
+fn stock_after(today: Day, fates: [Fate], seller: Spot) -> Stock {
+  var stock = copy today.stock
+  for index, fate in fates {
+    color = stock.balloons[index].color
+    candidates: List<Place> = match fate {
+      :held => []
+      :tied => today.town.railings.map(railing => Place.tied(railing))
+      :sold => today.town.children
+        .filter(child => child.wants == color and not stock.has_served(child.spot))
+        .map(child => Place.sold(child.spot))
+      :let_go(offset) => [
+        :let_go(Spot {
+          ..seller,
+          column: (seller.column + offset).clamp(0, today.town.columns - 1),
+        }),
+      ]
+      :burst => thorns_in(today.town).map(thorn => Place.burst(thorn))
+    }
+
+    nearest = candidates.min_by(place => (belongs_at(place, seller).column - seller.column).abs())
+    if nearest is some(place) { expect stock.hand_over(color, place) }
+  }
+
+  stock
+}
+
+fn thorns_in(town: Town) -> List<Spot> {
+  var thorns = List<Spot>()
+  for row, cells in town.cells {
+    for column, cell in cells {
+      if cell.tile is :thorn { thorns.push(Spot { column, row }) }
+    }
+  }
+
+  thorns
+}
+
+// Where a player would look for a balloon.
+fn belongs_at(place: Place, seller: Spot) -> Spot {
+  match place {
+    :held => Spot { ..seller, row: seller.row - 2 }
+    :tied(owner) | :sold(owner) => Spot { ..owner, row: owner.row - 1 }
+    :let_go(from) => Spot { ..from, row: 0 }
+    :burst(thorn) => Spot { ..thorn, row: thorn.row + 1 }
+  }
+}
+
+table expected_mark(place: Place) -> Char {
+  :held or :tied(_) or :sold(_) => '●'
+  :let_go(_)                    => '○'
+  :burst(_)                     => 'ʃ'
+}
+
+// There's one mark of the right shape and color for each balloon, close to where it belongs.
+fn expect_every_balloon(scene: Scene, frame: Frame) {
+  (balloons, shown) = (scene.stock.balloons, frame.text())
+  expect ["●", "○", "ʃ"].sum(mark => shown.count(mark)) == balloons.size
+  for balloon in balloons {
+    mark = expected_mark(balloon.place)
+    spots = pictures.balloons_in(frame, mark, balloon.color)
+    expect spots.size == balloons.count(
+      other => other.color == balloon.color and expected_mark(other.place) == mark
+    )
+
+    center = belongs_at(balloon.place, scene.seller)
+    (columns, rows) = if balloon.place is :sold(_) { (2, 1) } else { (3, 2) }
+    close = spots.count(spot => {
+      (spot.column - center.column).abs() <= columns and (spot.row - center.row).abs() <= rows
+    })
+
+    expect close >= balloons.count(other => other == balloon)
+  }
+}
+
+// Only the seller or his landing place can be in front of a child, or of a waiting child's number.
+fn expect_every_child(scene: Scene, shown: Str) {
+  for child in scene.town.children {
+    (column, row) = (child.spot.column, child.spot.row)
+    expect shown.lines()[row].char_list()[column] is '☺' | 'Λ' | '▼'
+    if not scene.stock.has_served(child.spot) {
+      wish = shown.lines()[row - 1].char_list()[column]
+      expect wish == '☻' or wish.to_digit(10) == child.wants.lift
+    }
+  }
+}
+
+fn expect_nothing_hidden(round: Round, fates: [Fate], side: Side, aim: Aim) {
+  today = round.morning()
+  for seller in standing_places(today.town) {
+    stock = stock_after(today, fates, seller)
+    preview = flight.plan(today.town, seller, stock, side, aim)
+    scene = Scene { town: today.town, seller, stock, preview }
+    frame = painted(scene)
+    expect_every_balloon(scene, frame)
+    expect_every_child(scene, frame.text())
+    expect_seller_and_his_aim(scene, frame.text())
+  }
+}
+
+test "nothing is hidden when all the balloons go the same way" {
+  fate = each(Fate.held, :tied, :sold, :let_go(0), :burst)
+  expect_nothing_hidden(each(Round.all), [fate; 7], :right, :straight_up)
+}
+
+test "nothing is hidden, wherever he and his balloons are" (
+  round: Round,
+  fates: [Fate; 7],
+  side: Side,
+  aim: Aim,
+) {
+  expect_nothing_hidden(round, fates, side, aim)
 }

@@ -334,3 +334,22 @@ test "all seven balloons are seen at each point of a winning route" {
 
   expect player.state.today.is_done() and player.state.today.leaps == [4, 9, 17][Int(round)]
 }
+
+type Presses = Int where 1 <= it <= 20
+type Play = List<(Command, Presses)> where it.size <= 40
+
+test "the picture agrees with the top line and the aim line" (round: Round, play: Play) {
+  var player = Player(round)
+  for (command, presses) in play {
+    for _ in 0..presses { player.state.obey(command) }
+    _ = player.press("")
+    text = player.watch()
+    [.., "held", held, "tied", tied, "sold", sold, "lost", lost] =
+      text.lines()[0].words().list() else panic("the top line has no ledger")
+    counts = balloon_counts(text)
+    expect counts[0] == [held, tied, sold].sum(word => word.to_int() else panic("not a number"))
+    expect counts[1] + counts[2] == lost.to_int()
+    expect picture_in(text).count("▼") == text.count("He lands at ▼.")
+    expect shows_seller(text)
+  }
+}
