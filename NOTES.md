@@ -11,6 +11,7 @@ None.
 5. **What I tie up waits for me.** It stays on that railing until I come back for it.
 6. **The day ends at home, with everyone served,** and every town has a route that does it.
 7. **Wherever he stands, I can see him,** head and feet, and I can see where his leap will land before I make it.
+8. **I can count every balloon in the picture** when nothing is moving, and they agree with the top line. Each has a mark of its own, in its own color, and none covers the seller, the ▼, the !, a child or a waiting child's number.
 
 ## Other rules
 - A leap that would end in the open sky, in water or stuck in the air is refused, so he can't fall or be hurt.
@@ -21,6 +22,8 @@ None.
 - He can reach a child or a railing from its own cell, or from the next one on either side.
 - A railing holds any number of balloons. He needn't collect them, or sell any spares, to finish.
 - A balloon that's let go hangs at the top of the sky (○), and a burst one leaves a rag under its thorn (ʃ).
+- A balloon whose usual cell is taken or off the screen is drawn in the free cell nearest to its bunch's knot, or to that usual cell if it has no bunch. That can be in front of scenery. When two share a usual cell, a sold one comes first, then a held, a tied and a lost one.
+- While he's above the picture in mid-leap, his balloons follow him along its top edge.
 - He's told when he has lost a balloon that a child needs. He isn't told when he has grown too heavy to reach someone.
 - Undo has no limit. It takes back a run of steps at once, and also takes back a restart or a change of town.
 - Any town can be chosen at any time, and nothing is saved between runs.

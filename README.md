@@ -10,6 +10,8 @@ It needs a window of at least 80 by 24, and looks best with 24-bit color.
 ## How to play
 A yellow balloon lifts 1, a green 2, a blue 3 and a red 4. He weighs 15, and a coin weighs 1. With more lift than weight he rises, with exactly as much he hovers, and with less he sinks. The number above a child ☺ is the balloon that they want.
 
+Every balloon is always in the picture: ● if it's held, tied or sold, ○ if it was let go, and ʃ if it burst. A leap that has no landing place, or would leave him out of the picture, is marked with ! and isn't made.
+
 | Key | What it does |
 |-|-|
 | ← → | Turn, and walk |
@@ -37,11 +39,13 @@ These hold for every action within a day, in any town. Undo and restart replace 
 - A tied balloon stays on its railing until he unties it from beside it.
 - The day is done exactly when he's home and every child has a balloon.
 
+When balloons are laid out for the picture, each gets a cell of its own, inside the map and off a list of cells to keep clear. Making that list, and drawing them there, are only tested.
+
 ## What's only tested
 - That each town can be won in its par, by playing it with keys. Nothing shows that par can't be beaten.
 - The lifts and weights themselves, how high and fast he goes, the wind, and when a thorn bursts a balloon.
 - Reading the maps, and which cells count as walls and footing.
-- The screen and the keys, including that ▼ is drawn at the preview's landing place and that tied and lost balloons are drawn.
+- The screen and the keys. From every standing place in the three towns, tests look for his head and feet, the ▼ or the !, the children, and each balloon in its color and close to whoever has it. They try a sample of the places that the balloons could be in.
 
 ## The code
-The rules are in src/stock.stet (balloons and weight), src/town.stet (the map), src/flight.stet (leaps) and src/day.stet (actions). src/rounds.stet lists the towns, whose maps are in src/towns/. A new town also needs a winning route in src/routes.tests. The rest is the interface.
+The rules are in src/stock.stet (balloons and weight), src/town.stet (the map), src/flight.stet (leaps) and src/day.stet (actions). src/rounds.stet lists the towns, whose maps are in src/towns/. A new town also needs a winning route in src/routes.tests. The rest is the interface, where src/scene.stet paints the picture and src/layout.stet keeps its marks apart.

@@ -1,9 +1,9 @@
 // Paints the town and everyone in it. The frame's cells are the town's cells.
 import extra/tui { Frame, Style }
 import ./flight { Flight }
-import ./layout { Area }
+import ./layout { Area, Wish }
 import ./spot { Spot }
-import ./stock { Balloon, Color, Stock }
+import ./stock { Balloon, Color, Place, Stock }
 import ./town { Backdrop, Cell, Town }
 
 // All that a picture shows. In the middle of a leap, the spot and the stock are those of the
@@ -122,14 +122,14 @@ pub fn Scene.paint(self, edit frame: Frame) {
   @paint_scenery(edit frame)
   if @preview is some(leap) { @paint_arc(edit frame, leap) }
   @paint_railings(edit frame)
-  @paint_lost_balloons(edit frame)
-  @paint_bunch(edit frame, above(@seller, 2), @stock.colors_at(:held))
   @paint_children(edit frame)
   @put(edit frame, above(@seller, 1), "☻", skin)
   @put(edit frame, @seller, "Λ", chalk)
 
-  // This comes last, so that nothing hides the landing place.
-  if @preview is some(leap) { @paint_landing(edit frame, leap) }
+  // The landing place is in front of the people, and the balloons go around them all.
+  var keep_clear = @people()
+  if @preview is some(leap) { keep_clear.push(@paint_landing(edit frame, leap)) }
+  @paint_balloons(edit frame, keep_clear)
 }
 
 fn Scene.paint_scenery(self, edit frame: Frame) {
@@ -158,21 +158,17 @@ fn Scene.paint_arc(self, edit frame: Frame, leap: Flight) {
   }
 }
 
-fn Scene.paint_landing(self, edit frame: Frame, leap: Flight) {
+// Returns the cell that shows how the leap ends.
+fn Scene.paint_landing(self, edit frame: Frame, leap: Flight) -> Spot {
   end = leap.end().spot
   if leap.ending is :landed {
     if end != @seller { put_badge(edit frame, end, "▼", chalk) }
-  } else {
-    @put(edit frame, @area().nearest_free(end, @people()), "!", warning)
+    return end
   }
-}
 
-// Stacks balloons in threes, upward from the knot.
-fn Scene.paint_bunch(self, edit frame: Frame, knot: Spot, colors: [Color]) {
-  for index, color in colors {
-    spot = Spot { column: knot.column + [0, -1, 1][index % 3], row: knot.row - index / 3 }
-    @put(edit frame, spot, "●", balloon_rgb(color))
-  }
+  spot = @area().nearest_free(end, @people())
+  @put(edit frame, spot, "!", warning)
+  spot
 }
 
 fn Scene.paint_railings(self, edit frame: Frame) {
@@ -181,8 +177,6 @@ fn Scene.paint_railings(self, edit frame: Frame) {
       spot = Spot { ..railing, column: railing.column + offset - 1 }
       if @town.can_stand(spot) { @put(edit frame, spot, mark, (200, 205, 215)) }
     }
-
-    @paint_bunch(edit frame, above(railing, 1), @stock.colors_at(:tied(railing)))
   }
 }
 
@@ -192,7 +186,6 @@ fn Scene.paint_children(self, edit frame: Frame) {
     rgb = balloon_rgb(child.wants)
     if @stock.has_served(child.spot) {
       @put(edit frame, child.spot, "☺", skin)
-      @put(edit frame, above(child.spot, 1), "●", rgb)
     } else {
       @put(edit frame, child.spot, "☺", rgb)
       put_badge(edit frame, above(child.spot, 1), "{child.wants.lift}", rgb)
@@ -200,23 +193,43 @@ fn Scene.paint_children(self, edit frame: Frame) {
   }
 }
 
-// One that was let go hangs at the top of the sky, and one that burst leaves a rag under its thorn.
-fn Scene.paint_lost_balloons(self, edit frame: Frame) {
-  var taken = List<Spot>()
-  for index, balloon in @stock.balloons {
-    (nearest, mark) = match balloon.place {
-      :let_go(from)
-          if @escaping is some((rising, row)) and @stock.balloons.find(rising) == index => {
-        (Spot { ..from, row }, "●")
-      }
-      :let_go(from) => (Spot { ..from, row: 0 }, "○")
-      :burst(thorn) => (above(thorn, -1), "ʃ")
-      :held | :tied(_) | :sold(_) => continue
-    }
+// Of two balloons with the same usual cell, the one with the lower number keeps it.
+table precedence(place: Place) -> Int {
+  :sold(_)                => 0
+  :held                   => 1
+  :tied(_)                => 2
+  :let_go(_) or :burst(_) => 3
+}
 
-    var spot = nearest
-    while taken.has(spot) { spot.column = (spot.column + 1) % @town.columns }
-    taken.push(spot)
-    @put(edit frame, spot, mark, balloon_rgb(balloon.color))
+// A bunch is stacked in threes, upward from its knot.
+fn in_bunch(knot: Spot, position: Int) -> Wish {
+  usual = Spot { column: knot.column + [0, -1, 1][position % 3], row: knot.row - position / 3 }
+  Wish { usual, anchor: knot }
+}
+
+fn alone_at(spot: Spot) -> Wish { Wish { usual: spot, anchor: spot } }
+
+// A balloon's character, and where it belongs. `earlier` has the balloons that come before it.
+// One that was let go hangs at the top of the sky, and one that burst leaves a rag under its thorn.
+fn Scene.mark_for(self, balloon: Balloon, earlier: [Balloon]) -> (Char, Wish) {
+  position = earlier.count(other => other.place == balloon.place)
+  match balloon.place {
+    :held => ('●', in_bunch(above(@seller, 2), position))
+    :tied(railing) => ('●', in_bunch(above(railing, 1), position))
+    :sold(child) => ('●', alone_at(above(child, 1)))
+    :let_go(from)
+      if @escaping is some((rising, row)) and rising == balloon and not earlier.has(rising) =>
+        ('●', alone_at(Spot { ..from, row }))
+    :let_go(from) => ('○', alone_at(Spot { ..from, row: 0 }))
+    :burst(thorn) => ('ʃ', alone_at(above(thorn, -1)))
+  }
+}
+
+fn Scene.paint_balloons(self, edit frame: Frame, keep_clear: [Spot]) {
+  balloons = @stock.balloons.sorted_by(balloon => precedence(balloon.place))
+  marks = List.filled_by(balloons.size, index => @mark_for(balloons[index], balloons[..index]))
+  spots = @area().arrange(marks.map(((_, wish)) => wish), keep_clear)
+  for index, (mark, _) in marks {
+    @put(edit frame, spots[index], "{mark}", balloon_rgb(balloons[index].color))
   }
 }

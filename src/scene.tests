@@ -234,5 +234,6 @@ test "nothing is hidden, wherever he and his balloons are" (
   side: Side,
   aim: Aim,
 ) {
+  set_time_limit(120s)  // Each case paints a few hundred pictures.
   expect_nothing_hidden(round, fates, side, aim)
 }
