@@ -18,7 +18,7 @@ None.
 - A step or a leap that would leave his head above the picture is refused, with the reason. So he can stand on the bell tower's shoulders, but no higher. In mid-leap he may pass above the picture.
 - The warning ! is drawn where a refused leap would end, or in the nearest free cell if that's above the picture or would hide someone.
 - A leap ends at the first footing that his feet reach, even on the way up. Balconies, bridges and roofs can be passed through from below, and dropped through from above. Stone can't, and he slides along it.
-- He can walk whatever his buoyancy is, but never off an edge. He can go down a step only while he sinks.
+- He can walk whatever his buoyancy is, but never off an edge. He can go down a step only while he sinks. If the next column has footing both a step up and a step down, he goes up.
 - He can reach a child or a railing from its own cell, or from the next one on either side.
 - A railing holds any number of balloons. He needn't collect them, or sell any spares, to finish.
 - A balloon that's let go hangs at the top of the sky (○), and a burst one leaves a rag under its thorn (ʃ).

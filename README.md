@@ -33,6 +33,7 @@ These hold for every action within a day, in any town. Undo and restart replace 
 
 - No balloon appears, vanishes or changes color, and one that's sold or lost never comes back.
 - A leap is made exactly when its preview has a landing place. It ends there, with the balloons that the preview gave, and only bursts can change those. He always ends up on firm footing.
+- A step takes him one column to the side asked, and at most one stair up or down. It's made exactly when there's footing there, unless that's out of the picture, or is down a stair while he doesn't sink.
 - Wherever he walks or lands, his head and feet are inside the town's map.
 - A leap goes one cell at a time, and never into a wall. He moves down only while his weight is more than his lift. He moves up only if he jumped or set off lighter than air.
 - A child buys one balloon at most, of the color that they want, from beside them. The sale adds one coin and takes away that balloon's lift.

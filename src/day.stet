@@ -3,7 +3,7 @@
 import ./flight { Aim, Ending, Flight, only_bursts }
 import ./spot { Spot }
 import ./stock { Color, Stock, follows, one_moved }
-import ./town { Child, Side, Town, is_in_sight }
+import ./town { Child, Side, Town, is_in_sight, is_next_to }
 
 pub type Day {
   pub readonly town: Frozen<Town>,
@@ -64,6 +64,14 @@ pub fn Day.new(take town: Town, colors: [Color]) -> Day {
 
 // He holds on to things as he walks, so he never floats off. But he can't pull himself downstairs.
 pub fn Day.walk(edit self, side: Side) {
+  claim succeeds
+    == (@town.step_from(old @spot, side) is some(footing)
+      and footing.row >= 1
+      and (footing.row <= old @spot.row or @stock.buoyancy() < 0))
+  claim if succeeds {
+    is_next_to(old @spot, side, @spot) and @town.step_from(old @spot, side) == @spot
+  }
+
   claim @stock == old @stock
   claim if @spot.row > old @spot.row { @stock.buoyancy() < 0 }
   claim if fails { self == old self }

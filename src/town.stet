@@ -122,10 +122,24 @@ pub fn Town.can_stand(self, spot: Spot) -> Bool {
 // The picture ends at the map's top row, and his head is a row above his feet.
 pub fn is_in_sight(spot: Spot) -> Bool { spot.row >= 1 }
 
+// `to` is in the next column on that side, and at most one stair up or down.
+pub spec fn is_next_to(from: Spot, side: Side, to: Spot) -> Bool {
+  to.column == from.column + (if side is :left { -1 } else { 1 }) and (to.row - from.row).abs() <= 1
+}
+
+// Level footing comes first, then a stair up, and then a stair down.
+spec fn stair_rank(from: Spot, to: Spot) -> Int {
+  if to.row == from.row { 0 } else if to.row < from.row { 1 } else { 2 }
+}
+
 // Where one step to that side takes him: straight on, or else up or down one stair.
 pub fn Town.step_from(self, spot: Spot, side: Side) -> Spot? {
-  claim if result is some(next) {
-    @can_stand(next) and next.column == spot.column + side.step and (next.row - spot.row).abs() <= 1
+  claim if result is some(next) { @can_stand(next) and is_next_to(spot, side, next) }
+
+  claim every footing: Spot {
+    if is_next_to(spot, side, footing) and @can_stand(footing) {
+      result is some(next) and stair_rank(spot, next) <= stair_rank(spot, footing)
+    }
   }
 
   for drop in [0, -1, 1] {

@@ -49,3 +49,8 @@ test "a thorn reaches his balloons two cells above his feet" {
   expect town.thorn_touching(at(8, each(0..=2))) == at(8, 0)
   expect town.thorn_touching(each(at(8, 3), at(7, 1))) is none
 }
+
+test "where one stair leads up and another down, he takes the one up" {
+  town = Town.from_map("\n\nH=\n#\n##")
+  expect town.can_stand(at(1, 3)) and town.step_from(town.home, :right) == at(1, 1)
+}
