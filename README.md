@@ -38,6 +38,8 @@ These hold for every action within a day, in any town. Undo and restart replace 
 - A leap goes one cell at a time, and never into a wall. He moves down only while his weight is more than his lift. He moves up only if he jumped or set off lighter than air.
 - A child buys one balloon at most, of the color that they want, from beside them. The sale adds one coin and takes away that balloon's lift.
 - A tied balloon stays on its railing until he unties it from beside it.
+- He can let a balloon go exactly when he holds that color. Selling, tying, untying and letting go each move one balloon, and leave him where he is.
+- The score starts at 0, and goes up by one for each leap that's made. Nothing else in a day changes it.
 - The day is done exactly when he's home and every child has a balloon.
 
 When balloons are laid out for the picture, each gets a cell of its own, inside the map and off a list of cells to keep clear. Making that list, and drawing them there, are only tested.

@@ -2,7 +2,7 @@
 // changes nothing.
 import ./flight { Aim, Ending, Flight, only_bursts }
 import ./spot { Spot }
-import ./stock { Color, Stock, follows, one_moved }
+import ./stock { Balloon, Color, Stock, follows, one_moved }
 import ./town { Child, Side, Town, is_in_sight, is_next_to }
 
 pub type Day {
@@ -28,6 +28,14 @@ pub type Day {
 
   claim every method { @town == old @town }
 
+  // He never gets further than a step without its counting as a leap, and the score never falls.
+  claim every method {
+    @leaps == old @leaps + 1
+      or (@leaps == old @leaps
+        and (@spot.column - old @spot.column).abs() <= 1
+        and (@spot.row - old @spot.row).abs() <= 1)
+  }
+
   // No balloon appears, vanishes or changes color, and none comes back once it's sold or lost.
   claim every method { follows(old @stock.balloons, @stock.balloons) }
 
@@ -45,6 +53,11 @@ spec fn is_in_reach(seller: Spot, thing: Spot) -> Bool {
   thing.row == seller.row and seller.column - 1 <= thing.column <= seller.column + 1
 }
 
+// He's on the same spot, with the same score.
+pub spec fn stays_put(before: Day, after: Day) -> Bool {
+  after.spot == before.spot and after.leaps == before.leaps
+}
+
 pub type Refusal =
   | no_way_on
   | too_high_to_see
@@ -57,6 +70,9 @@ pub type Refusal =
 
 pub fn Day.new(take town: Town, colors: [Color]) -> Day {
   require town.can_stand(town.home), is_in_sight(town.home)
+
+  claim result.town == town and result.spot == town.home and result.leaps == 0
+  claim result.stock.balloons == colors.map(color => Balloon { color, place: :held })
 
   spot = town.home
   Day { town: Frozen.of(town), stock: Stock.new(colors), spot }
@@ -72,7 +88,7 @@ pub fn Day.walk(edit self, side: Side) {
     is_next_to(old @spot, side, @spot) and @town.step_from(old @spot, side) == @spot
   }
 
-  claim @stock == old @stock
+  claim @stock == old @stock and @leaps == old @leaps
   claim if @spot.row > old @spot.row { @stock.buoyancy() < 0 }
   claim if fails { self == old self }
 
@@ -83,6 +99,9 @@ pub fn Day.walk(edit self, side: Side) {
 }
 
 pub fn Day.preview(self, side: Side, aim: Aim) -> Flight {
+  // So all that's proved of a plan is true of his own town, spot and balloons.
+  claim result == flight.plan(@town, @spot, @stock, side, aim)
+
   flight.plan(@town, @spot, @stock, side, aim)
 }
 
@@ -93,6 +112,8 @@ pub fn Day.leap(edit self, side: Side, aim: Aim) -> Flight {
     @spot == (old self).preview(side, aim).end().spot
       and @stock == (old self).preview(side, aim).end().stock
       and only_bursts(old @stock, @stock)
+      and @leaps == old @leaps + 1
+      and result == (old self).preview(side, aim)
   } else {
     self == old self
   }
@@ -112,6 +133,12 @@ pub fn Day.customer(self) -> Child? {
     is_in_reach(@spot, child.spot) and not @stock.has_served(child.spot)
   }
 
+  claim if result is some(child) {
+    @town.children.has(child)
+      and is_in_reach(@spot, child.spot)
+      and not @stock.has_served(child.spot)
+  }
+
   @town.children.first_where(
     child => is_beside(child.spot, @spot) and not @stock.has_served(child.spot)
   )
@@ -120,11 +147,13 @@ pub fn Day.customer(self) -> Child? {
 // The railing within his reach.
 pub fn Day.railing(self) -> Spot? {
   claim (result is not none) == any railing in @town.railings { is_in_reach(@spot, railing) }
+  claim if result is some(railing) { @town.railings.has(railing) and is_in_reach(@spot, railing) }
 
   @town.railings.first_where(railing => is_beside(railing, @spot))
 }
 
 pub fn Day.sell(edit self) -> Child {
+  claim stays_put(old self, self)
   claim succeeds == ((old self).customer() is some(child) and (old @stock).has(child.wants, :held))
   claim if succeeds {
     is_in_reach(@spot, result.spot)
@@ -141,6 +170,7 @@ pub fn Day.sell(edit self) -> Child {
 }
 
 pub fn Day.tie(edit self, color: Color) {
+  claim stays_put(old self, self)
   claim succeeds == (@railing() is not none and (old @stock).has(color, :held))
   claim if succeeds {
     @railing() is some(railing)
@@ -154,6 +184,7 @@ pub fn Day.tie(edit self, color: Color) {
 }
 
 pub fn Day.untie(edit self, color: Color) {
+  claim stays_put(old self, self)
   claim succeeds == (@railing() is some(railing) and (old @stock).has(color, :tied(railing)))
   claim if succeeds {
     @railing() is some(railing)
@@ -167,6 +198,8 @@ pub fn Day.untie(edit self, color: Color) {
 }
 
 pub fn Day.let_go(edit self, color: Color) {
+  claim stays_put(old self, self)
+  claim succeeds == (old @stock).has(color, :held)
   claim if succeeds {
     one_moved(old @stock.balloons, @stock.balloons, color, :held, :let_go(@spot))
   } else {
