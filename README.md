@@ -35,6 +35,7 @@ These hold for every action within a day, in any town. Undo and restart replace 
 - A leap is made exactly when its preview has a landing place. It ends there, with the balloons that the preview gave, and only bursts can change those. He always ends up on firm footing.
 - A step takes him one column to the side asked, and at most one stair up or down. It's made exactly when there's footing there, unless that's out of the picture, or is down a stair while he doesn't sink.
 - Wherever he walks or lands, his head and feet are inside the town's map.
+- The sum is 1, 2, 3 or 4 for each balloon in his hand, less 15 for himself and 1 for each balloon that he has sold.
 - A leap goes one cell at a time, and never into a wall. He moves down only while his weight is more than his lift. He moves up only if he jumped or set off lighter than air.
 - A child buys one balloon at most, of the color that they want, from beside them. The sale adds one coin and takes away that balloon's lift.
 - A tied balloon stays on its railing until he unties it from beside it.
@@ -46,7 +47,7 @@ When balloons are laid out for the picture, each gets a cell of its own, inside 
 
 ## What's only tested
 - That each town can be won in its par, by playing it with keys. Nothing shows that par can't be beaten.
-- The lifts and weights themselves, how high and fast he goes, the wind, and when a thorn bursts a balloon.
+- How high and fast he goes, the wind, and when a thorn bursts a balloon.
 - Reading the maps, and which cells count as walls and footing.
 - The screen and the keys. From every standing place in the three towns, tests look for his head and feet, the ▼ or the !, the children, and each balloon in its color and close to whoever has it. They try a sample of the places that the balloons could be in.
 

@@ -78,6 +78,11 @@ pub fn Stock.has_served(self, child: Spot) -> Bool {
   @balloons.any(balloon => balloon.place == :sold(child))
 }
 
+// How many of this color are in his hand.
+spec fn Stock.in_hand(self, color: Color) -> Int {
+  @balloons.count(balloon => balloon.place is :held and balloon.color == color)
+}
+
 pub fn Stock.lift(self) -> Int {
   @balloons.sum(balloon => if balloon.place is :held { balloon.color.lift } else { 0 })
 }
@@ -87,7 +92,18 @@ pub fn Stock.coins(self) -> Int { @balloons.count(balloon => balloon.place is :s
 pub fn Stock.weight(self) -> Int { body_weight + @coins() * coin_weight }
 
 // He rises if this is above zero, hovers if it's zero, and sinks if it's below.
-pub fn Stock.buoyancy(self) -> Int { @lift() - @weight() }
+pub fn Stock.buoyancy(self) -> Int {
+  // These are the numbers that the player is told, written out so that no slip above can hide.
+  claim result
+    == @in_hand(:yellow)
+      + 2 * @in_hand(:green)
+      + 3 * @in_hand(:blue)
+      + 4 * @in_hand(:red)
+      - 15
+      - @balloons.count(balloon => balloon.place is :sold(_))
+
+  @lift() - @weight()
+}
 
 // Gives up a balloon from his hand. Returns false if he isn't holding that color.
 pub fn Stock.hand_over(edit self, color: Color, to: Place) -> Bool {
