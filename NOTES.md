@@ -1,7 +1,7 @@
 # Notes
 
 ## Open questions
-None.
+- Should a thorn that he touches twice in one leap, going up and coming down, burst a second balloon? The help says that a thorn bursts a balloon, so it bursts only one.
 
 ## Rules that must always hold
 1. **No balloon vanishes.** Each one is in my hand, tied to a railing, sold to a child or lost where I can see it, and no new one appears.
@@ -18,6 +18,7 @@ None.
 - A step or a leap that would leave his head above the picture is refused, with the reason. So he can stand on the bell tower's shoulders, but no higher. In mid-leap he may pass above the picture.
 - The warning ! is drawn where a refused leap would end, or in the nearest free cell if that's above the picture or would hide someone.
 - A leap ends at the first footing that his feet reach, even on the way up. Balconies, bridges and roofs can be passed through from below, and dropped through from above. Stone can't, and he slides along it.
+- A thorn catches him in its own column, anywhere from his feet to the cell above his head. If two are in reach at once, only the upper one does. It bursts one balloon at most in a leap, and none if he set off touching it.
 - He can walk whatever his buoyancy is, but never off an edge. He can go down a step only while he sinks. If the next column has footing both a step up and a step down, he goes up.
 - He can reach a child or a railing from its own cell, or from the next one on either side.
 - A railing holds any number of balloons. He needn't collect them, or sell any spares, to finish.

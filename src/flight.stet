@@ -81,7 +81,7 @@ fn touchdown(footing: Spot) -> Ending {
 }
 
 // Moves him into a cell, and returns how the flight ends if it ends there. A thorn bursts his
-// biggest balloon when he first touches it.
+// biggest balloon when he first touches it, and spares him for the rest of that leap.
 fn enter(edit path: List<Step>, town: Town, spot: Spot, tick: Int) -> Ending? {
   require path.size > 0
 
@@ -94,7 +94,8 @@ fn enter(edit path: List<Step>, town: Town, spot: Spot, tick: Int) -> Ending? {
 
   last = path[path.size - 1]
   var stock = copy last.stock
-  if town.thorn_touching(spot) is some(thorn) and town.thorn_touching(last.spot) != thorn {
+  if town.thorn_touching(spot) is some(thorn)
+      and not path.any(step => town.thorn_touching(step.spot) == thorn) {
     if biggest_held(stock) is some(color) { _ = stock.hand_over(color, :burst(thorn)) }
   }
 

@@ -93,3 +93,17 @@ test "a thorn bursts his biggest balloon, and he sinks from there" {
   expect flight.end().stock.colors_at(:burst(Spot { column: 3, row: 1 })) == [:red]
   expect flight.end().stock.colors_at(:held) == [:blue, :red, :red]
 }
+
+test "a thorn that he passes on the way up and on the way down bursts one balloon" {
+  town = Town.from_map("\n\n\n\n\n*\n\n\nH\n#")
+  flight = leap(town, 0, :straight_up)
+  expect rows_climbed(flight) > 3 and flight.end().spot == town.home
+  expect flight.end().stock.lift() == 14
+}
+
+test "each thorn bursts a balloon of its own, for as long as he has any" {
+  town = Town.from_map("\n\nH\n=\n\n*\n\n\n\n*\n\n\n\n*\n\n\n\n#")
+  flight = plan(town, town.home, Stock.new([:green, :blue]), :right, :drop)
+  expect flight.end().stock.balloons.map(balloon => balloon.place)
+    == [:burst(Spot { column: 0, row: 9 }), :burst(Spot { column: 0, row: 5 })]
+}

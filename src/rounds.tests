@@ -1,5 +1,7 @@
+import ./flight
 import ./routes
 import ./spot { Spot }
+import ./stock { Stock }
 
 test "every round can be won, in its par" {
   round = each(Round.all)
@@ -40,4 +42,11 @@ test "no standing place touches a thorn, or is in reach of two children or two r
       }
     }
   }
+}
+
+test "the thorn by the bell tower's bridge bursts one balloon, though he falls back on it" {
+  (town, thorn) = (Round.bell_tower.morning().town, Spot { column: 53, row: 9 })
+  hovering = Stock.new([:yellow, :blue, :blue, :red, :red])
+  leap = flight.plan(town, Spot { column: 57, row: 14 }, hovering, :left, :high)
+  expect leap.ending == :landed and leap.end().stock.colors_at(:burst(thorn)) == [:red]
 }
