@@ -37,6 +37,7 @@ These hold for every action within a day, in any town. Undo and restart replace 
 - Wherever he walks or lands, his head and feet are inside the town's map.
 - The sum is 1, 2, 3 or 4 for each balloon in his hand, less 15 for himself and 1 for each balloon that he has sold.
 - A leap goes one cell at a time, and never into a wall. He moves down only while his weight is more than his lift. He moves up only if he jumped or set off lighter than air.
+- In a leap he loses a balloon exactly when he first touches a thorn and has one in hand, and it's his biggest. So each burst balloon is on a thorn that he passed, and no thorn takes two in one leap.
 - A child buys one balloon at most, of the color that they want, from beside them. The sale adds one coin and takes away that balloon's lift.
 - A tied balloon stays on its railing until he unties it from beside it.
 - He can let a balloon go exactly when he holds that color. Selling, tying, untying and letting go each move one balloon, and leave him where he is.
@@ -47,7 +48,7 @@ When balloons are laid out for the picture, each gets a cell of its own, inside 
 
 ## What's only tested
 - That each town can be won in its par, by playing it with keys. Nothing shows that par can't be beaten.
-- How high and fast he goes, the wind, and when a thorn bursts a balloon.
+- How high and fast he goes, and the wind.
 - Reading the maps, and which cells count as walls and footing.
 - The screen and the keys. From every standing place in the three towns, tests look for his head and feet, the ▼ or the !, the children, and each balloon in its color and close to whoever has it. They try a sample of the places that the balloons could be in.
 

@@ -3,7 +3,7 @@
 // It uses only whole numbers, so a total of exactly zero really hovers. A distance is in
 // thousandths of a cell, and a speed is the distance covered in one tick.
 import ./spot { Spot }
-import ./stock { Color, Stock }
+import ./stock { Color, Stock, one_moved }
 import ./town { Side, Town, is_in_sight }
 
 const cell_size = 1000
@@ -76,6 +76,47 @@ pub spec fn only_bursts(before: Stock, after: Stock) -> Bool {
   }
 }
 
+// He has lost the biggest balloon in his hand to this thorn, or else he had none to lose.
+pub spec fn lost_biggest(before: Stock, after: Stock, thorn: Spot) -> Bool {
+  if every balloon in before.balloons { balloon.place is not :held } { return after == before }
+
+  any color: Color {
+    one_moved(before.balloons, after.balloons, color, :held, :burst(thorn))
+      and every balloon in before.balloons {
+        if balloon.place is :held { balloon.color.lift <= color.lift }
+      }
+  }
+}
+
+// Step `at` costs him a balloon if it's the first to touch some thorn, and otherwise nothing.
+pub spec fn is_fair_toll(town: Town, path: [Step], at: Int) -> Bool {
+  if not 0 < at < path.size { return false }
+
+  if town.thorn_touching(path[at].spot) is some(thorn)
+      and every i in 0..at { town.thorn_touching(path[i].spot) != thorn } {
+    lost_biggest(path[at - 1].stock, path[at].stock, thorn)
+  } else {
+    path[at].stock == path[at - 1].stock
+  }
+}
+
+// Each balloon that he has lost on the way is on a thorn that he passed, and no thorn has two.
+pub spec fn one_per_thorn(town: Town, path: [Step]) -> Bool {
+  if path.size == 0 { return false }
+
+  (before, after) = (path[0].stock.balloons, path[path.size - 1].stock.balloons)
+  after.size == before.size and every i in 0..before.size {
+    if after[i] != before[i] {
+      after[i].place is :burst(thorn)
+        and town.tile(thorn.column, thorn.row) is :thorn
+        and path.any(step => town.thorn_touching(step.spot) == thorn)
+        and every j in 0..before.size {
+          j == i or after[j] == before[j] or after[j].place != after[i].place
+        }
+    }
+  }
+}
+
 fn touchdown(footing: Spot) -> Ending {
   if is_in_sight(footing) { :landed } else { :out_of_sight }
 }
@@ -87,6 +128,8 @@ fn enter(edit path: List<Step>, town: Town, spot: Spot, tick: Int) -> Ending? {
 
   claim path.size == old path.size + 1 and every i in 0..old path.size { path[i] == (old path)[i] }
   claim path[path.size - 1].spot == spot
+  claim is_fair_toll(town, path, path.size - 1)
+  claim if one_per_thorn(town, old path) { one_per_thorn(town, path) }
   claim only_bursts(path[path.size - 2].stock, path[path.size - 1].stock)
   claim path[path.size - 1].stock.buoyancy() <= path[path.size - 2].stock.buoyancy()
   claim (result is some(:landed | :out_of_sight)) == town.can_stand(spot)
@@ -106,11 +149,20 @@ fn enter(edit path: List<Step>, town: Town, spot: Spot, tick: Int) -> Ending? {
   if spot.row < 0 and is_rising { :blown_away } else { none }
 }
 
-fn biggest_held(stock: Stock) -> Color? { stock.colors_at(:held).max_by(color => color.lift) }
+fn biggest_held(stock: Stock) -> Color? {
+  claim if result is some(color) { stock.has(color, :held) }
+  claim every balloon in stock.balloons {
+    if balloon.place is :held { result is some(color) and balloon.color.lift <= color.lift }
+  }
+
+  stock.colors_at(:held).max_by(color => color.lift)
+}
 
 // He lands on the first place that his feet find, whether he's going up, across or down.
 pub fn plan(town: Town, from: Spot, stock: Stock, side: Side, aim: Aim) -> Flight {
-  claim result.path[0].spot == from
+  claim result.path[0].spot == from and result.path[0].stock == stock
+  claim every i in 1..result.path.size { is_fair_toll(town, result.path, i) }
+  claim one_per_thorn(town, result.path)
   claim (result.ending is :landed)
     == (town.can_stand(result.end().spot) and result.end().spot.row >= 1)
   claim only_bursts(stock, result.end().stock)
@@ -125,6 +177,8 @@ pub fn plan(town: Town, from: Spot, stock: Stock, side: Side, aim: Aim) -> Fligh
   var height = 0, shift = 0
   for tick in 1..max_ticks {
     invariant path.size > 0 and path[0].spot == from and path[path.size - 1].spot == spot
+    invariant path[0].stock == stock and every i in 1..path.size { is_fair_toll(town, path, i) }
+    invariant one_per_thorn(town, path)
     invariant only_bursts(stock, path[path.size - 1].stock)
     invariant path[path.size - 1].stock.buoyancy() <= stock.buoyancy()
     invariant -half_cell <= height <= half_cell and -top_speed <= climb <= top_speed

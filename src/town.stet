@@ -151,7 +151,19 @@ pub fn Town.step_from(self, spot: Spot, side: Side) -> Spot? {
 }
 
 // His balloons are just above his head, and a thorn can catch him anywhere from there to his feet.
+pub spec fn Town.is_thorn_in_reach(self, thorn: Spot, seller: Spot) -> Bool {
+  @tile(thorn.column, thorn.row) is :thorn
+    and thorn.column == seller.column
+    and 0 <= seller.row - thorn.row <= 2
+}
+
+// The thorn that catches him here. If two are in reach, it's the upper one.
 pub fn Town.thorn_touching(self, spot: Spot) -> Spot? {
+  claim if result is some(thorn) { @is_thorn_in_reach(thorn, spot) }
+  claim every thorn: Spot {
+    if @is_thorn_in_reach(thorn, spot) { result is some(upper) and upper.row <= thorn.row }
+  }
+
   for row in spot.row - 2..=spot.row {
     if @tile(spot.column, row) is :thorn { return Spot { column: spot.column, row } }
   }
