@@ -53,4 +53,4 @@ When balloons are laid out for the picture, each gets a cell of its own, inside 
 - The screen and the keys. From every standing place in the three towns, tests look for his head and feet, the ▼ or the !, the children, and each balloon in its color and close to whoever has it. They try a sample of the places that the balloons could be in.
 
 ## The code
-The rules are in src/stock.stet (balloons and weight), src/town.stet (the map), src/flight.stet (leaps) and src/day.stet (actions). src/rounds.stet lists the towns, whose maps are in src/towns/. A new town also needs a winning route in src/routes.tests. The rest is the interface, where src/scene.stet paints the picture and src/layout.stet keeps its marks apart.
+The rules are in src/stock.stet (balloons and weight), src/town.stet (the map), src/flight.stet (leaps, with the terms of their claims in src/flight_rules.stet) and src/day.stet (actions). src/rounds.stet lists the towns, whose maps are in src/towns/. A new town also needs a winning route in src/routes.tests. The rest is the interface, where src/scene.stet paints the picture and src/layout.stet keeps its marks apart.

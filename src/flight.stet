@@ -2,6 +2,8 @@
 //
 // It uses only whole numbers, so a total of exactly zero really hovers. A distance is in
 // thousandths of a cell, and a speed is the distance covered in one tick.
+part flight_rules
+
 import ./spot { Spot }
 import ./stock { Color, Stock, one_moved }
 import ./town { Side, Town, is_in_sight }
@@ -55,66 +57,6 @@ fn wind_drift(stock: Stock) -> Int { wind_speed * stock.lift() / stock.weight() 
 // Says which way he leaves a cell when he's this far from its middle, or 0 if he's still in it.
 fn crossing(offset: Int) -> Int {
   if offset > half_cell { 1 } else if offset < -half_cell { -1 } else { 0 }
-}
-
-// He moves one cell at a time, and never into a wall. He goes down only if he's heavier than his
-// lift, and up only if `may_rise`.
-pub spec fn is_fair_move(town: Town, from: Step, to: Step, may_rise: Bool) -> Bool {
-  town.has_room(to.spot)
-    and (to.spot.column - from.spot.column).abs() + (to.spot.row - from.spot.row).abs() == 1
-    and (to.spot.row <= from.spot.row or from.stock.buoyancy() < 0)
-    and (to.spot.row >= from.spot.row or may_rise)
-}
-
-// Only thorns have changed the stock.
-pub spec fn only_bursts(before: Stock, after: Stock) -> Bool {
-  after.balloons.size == before.balloons.size and every i in 0..before.balloons.size {
-    after.balloons[i] == before.balloons[i]
-      or (before.balloons[i].place is :held
-        and after.balloons[i].place is :burst(_)
-        and after.balloons[i].color == before.balloons[i].color)
-  }
-}
-
-// He has lost the biggest balloon in his hand to this thorn, or else he had none to lose.
-pub spec fn lost_biggest(before: Stock, after: Stock, thorn: Spot) -> Bool {
-  if every balloon in before.balloons { balloon.place is not :held } { return after == before }
-
-  any color: Color {
-    one_moved(before.balloons, after.balloons, color, :held, :burst(thorn))
-      and every balloon in before.balloons {
-        if balloon.place is :held { balloon.color.lift <= color.lift }
-      }
-  }
-}
-
-// Step `at` costs him a balloon if it's the first to touch some thorn, and otherwise nothing.
-pub spec fn is_fair_toll(town: Town, path: [Step], at: Int) -> Bool {
-  if not 0 < at < path.size { return false }
-
-  if town.thorn_touching(path[at].spot) is some(thorn)
-      and every i in 0..at { town.thorn_touching(path[i].spot) != thorn } {
-    lost_biggest(path[at - 1].stock, path[at].stock, thorn)
-  } else {
-    path[at].stock == path[at - 1].stock
-  }
-}
-
-// Each balloon that he has lost on the way is on a thorn that he passed, and no thorn has two.
-pub spec fn one_per_thorn(town: Town, path: [Step]) -> Bool {
-  if path.size == 0 { return false }
-
-  (before, after) = (path[0].stock.balloons, path[path.size - 1].stock.balloons)
-  after.size == before.size and every i in 0..before.size {
-    if after[i] != before[i] {
-      after[i].place is :burst(thorn)
-        and town.tile(thorn.column, thorn.row) is :thorn
-        and path.any(step => town.thorn_touching(step.spot) == thorn)
-        and every j in 0..before.size {
-          j == i or after[j] == before[j] or after[j].place != after[i].place
-        }
-    }
-  }
 }
 
 fn touchdown(footing: Spot) -> Ending {
