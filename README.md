@@ -37,6 +37,7 @@ These hold for every action within a day, in any town. Undo and restart replace 
 - Wherever he walks or lands, his head and feet are inside the town's map.
 - The sum is 1, 2, 3 or 4 for each balloon in his hand, less 15 for himself and 1 for each balloon that he has sold.
 - A leap goes one cell at a time, and never into a wall. He moves down only while his weight is more than his lift. He moves up only if he jumped or set off lighter than air.
+- Unless he sets off lighter than air, he gets at most 6 rows higher. If a thorn takes his spare lift on the way, he coasts up at most 9 more.
 - In a leap he loses a balloon exactly when he first touches a thorn and has one in hand, and it's his biggest. So each burst balloon is on a thorn that he passed, and no thorn takes two in one leap.
 - A child buys one balloon at most, of the color that they want, from beside them. The sale adds one coin and takes away that balloon's lift.
 - A tied balloon stays on its railing until he unties it from beside it.

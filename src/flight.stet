@@ -2,7 +2,7 @@
 //
 // It uses only whole numbers, so a total of exactly zero really hovers. A distance is in
 // thousandths of a cell, and a speed is the distance covered in one tick.
-part flight_rules
+part flight_rules, proofs/flight
 
 import ./spot { Spot }
 import ./stock { Color, Stock, one_moved }
@@ -105,6 +105,7 @@ pub fn plan(town: Town, from: Spot, stock: Stock, side: Side, aim: Aim) -> Fligh
   claim result.path[0].spot == from and result.path[0].stock == stock
   claim every i in 1..result.path.size { is_fair_toll(town, result.path, i) }
   claim one_per_thorn(town, result.path)
+  claim runs_out_of_momentum(result.path)
   claim (result.ending is :landed)
     == (town.can_stand(result.end().spot) and result.end().spot.row >= 1)
   claim only_bursts(stock, result.end().stock)
@@ -121,6 +122,8 @@ pub fn plan(town: Town, from: Spot, stock: Stock, side: Side, aim: Aim) -> Fligh
     invariant path.size > 0 and path[0].spot == from and path[path.size - 1].spot == spot
     invariant path[0].stock == stock and every i in 1..path.size { is_fair_toll(town, path, i) }
     invariant one_per_thorn(town, path)
+    invariant runs_out_of_momentum(path)
+    invariant peak_is_in_range(path, altitude(spot, height) + 8 * max(climb, 0))
     invariant only_bursts(stock, path[path.size - 1].stock)
     invariant path[path.size - 1].stock.buoyancy() <= stock.buoyancy()
     invariant -half_cell <= height <= half_cell and -top_speed <= climb <= top_speed

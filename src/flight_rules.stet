@@ -60,3 +60,20 @@ pub spec fn one_per_thorn(town: Town, path: [Step]) -> Bool {
     }
   }
 }
+
+// How many rows he can go up from step `at` if he has no lift to spare there. At the start that's
+// a jump. Later he may be coasting at top speed, when a thorn has just burst a balloon.
+spec fn rows_of_momentum(at: Int) -> Int {
+  if at == 0 { 6 } else { 9 }
+}
+
+// Only spare lift can keep him going up.
+pub spec fn runs_out_of_momentum(path: [Step]) -> Bool {
+  every first in 0..path.size {
+    every last in first..path.size {
+      if path[first].stock.buoyancy() <= 0 {
+        path[first].spot.row - path[last].spot.row <= rows_of_momentum(first)
+      }
+    }
+  }
+}
