@@ -69,8 +69,24 @@ fn enter(edit path: List<Step>, town: Town, spot: Spot, tick: Int) -> Ending? {
   require path.size > 0
 
   claim path.size == old path.size + 1 and every i in 0..old path.size { path[i] == (old path)[i] }
-  claim path[path.size - 1].spot == spot
-  claim is_fair_toll(town, path, path.size - 1)
+  claim path[path.size - 1].spot == spot and path[path.size - 1].tick == tick
+  claim path[..path.size - 1] == old path
+  claim (result is not none) == ends_a_leap(town, path[path.size - 1])
+  claim every may_rise: Bool {
+    if left_each_cell_on_time(town, old path, may_rise)
+        and is_on_time(town, old path, tick, may_rise) {
+      left_each_cell_on_time(town, path, may_rise)
+    }
+  }
+
+  claim every may_rise: Bool {
+    if moves_fairly(town, old path, may_rise)
+        and is_fair_move(town, path[path.size - 2], path[path.size - 1], may_rise) {
+      moves_fairly(town, path, may_rise)
+    }
+  }
+
+  claim if pays_every_toll(town, old path) { pays_every_toll(town, path) }
   claim if one_per_thorn(town, old path) { one_per_thorn(town, path) }
   claim only_bursts(path[path.size - 2].stock, path[path.size - 1].stock)
   claim path[path.size - 1].stock.buoyancy() <= path[path.size - 2].stock.buoyancy()
@@ -102,16 +118,20 @@ fn biggest_held(stock: Stock) -> Color? {
 
 // He lands on the first place that his feet find, whether he's going up, across or down.
 pub fn plan(town: Town, from: Spot, stock: Stock, side: Side, aim: Aim) -> Flight {
+  spec may_rise = aim.upward > 0 or stock.buoyancy() > 0
   claim result.path[0].spot == from and result.path[0].stock == stock
-  claim every i in 1..result.path.size { is_fair_toll(town, result.path, i) }
+  claim pays_every_toll(town, result.path)
   claim one_per_thorn(town, result.path)
   claim runs_out_of_momentum(result.path)
+  claim every i in 1..result.path.size - 1 { not ends_a_leap(town, result.path[i]) }
+  claim follows_the_sum(town, result.path, last_tick(town, result.path), may_rise) by {
+    punctual_path_follows_the_sum(town, result.path, last_tick(town, result.path), may_rise)
+  }
+
   claim (result.ending is :landed)
     == (town.can_stand(result.end().spot) and result.end().spot.row >= 1)
   claim only_bursts(stock, result.end().stock)
-  claim every i in 1..result.path.size {
-    is_fair_move(town, result.path[i - 1], result.path[i], aim.upward > 0 or stock.buoyancy() > 0)
-  }
+  claim moves_fairly(town, result.path, may_rise)
 
   var path: List<Step> = [Step { spot: from, tick: 0, stock }]
   var spot = from, climb = aim.upward
@@ -120,19 +140,21 @@ pub fn plan(town: Town, from: Spot, stock: Stock, side: Side, aim: Aim) -> Fligh
   var height = 0, shift = 0
   for tick in 1..max_ticks {
     invariant path.size > 0 and path[0].spot == from and path[path.size - 1].spot == spot
-    invariant path[0].stock == stock and every i in 1..path.size { is_fair_toll(town, path, i) }
+    invariant path[0].stock == stock and pays_every_toll(town, path)
     invariant one_per_thorn(town, path)
     invariant runs_out_of_momentum(path)
     invariant peak_is_in_range(path, altitude(spot, height) + 8 * max(climb, 0))
+    invariant every i in 1..path.size { not ends_a_leap(town, path[i]) }
+    invariant left_each_cell_on_time(town, path, may_rise)
+    invariant is_on_pace(town, path, tick, height, climb, may_rise)
     invariant only_bursts(stock, path[path.size - 1].stock)
     invariant path[path.size - 1].stock.buoyancy() <= stock.buoyancy()
     invariant -half_cell <= height <= half_cell and -top_speed <= climb <= top_speed
     invariant climb >= 0 or path[path.size - 1].stock.buoyancy() < 0
-    invariant climb <= 0 or aim.upward > 0 or stock.buoyancy() > 0
-    invariant every i in 1..path.size {
-      is_fair_move(town, path[i - 1], path[i], aim.upward > 0 or stock.buoyancy() > 0)
-    }
+    invariant climb <= 0 or may_rise
+    invariant moves_fairly(town, path, may_rise)
 
+    prove is_on_time(town, path, tick, may_rise)
     height += climb
     up = crossing(height)
     if up != 0 {
@@ -147,6 +169,9 @@ pub fn plan(town: Town, from: Spot, stock: Stock, side: Side, aim: Aim) -> Fligh
 
     carried = path[path.size - 1].stock
     climb = next_climb(climb, carried.buoyancy())
+    prove is_on_pace(town, path, tick + 1, height, climb, may_rise)
+    prove left_each_cell_on_time(town, path, may_rise)
+    prove is_on_time(town, path, tick, may_rise)
     var speed = aim.across * side.step
     if town.tile(spot.column, spot.row) is :wind(way) { speed += way.step * wind_drift(carried) }
 

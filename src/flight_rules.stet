@@ -10,6 +10,12 @@ pub spec fn is_fair_move(town: Town, from: Step, to: Step, may_rise: Bool) -> Bo
     and (to.spot.row >= from.spot.row or may_rise)
 }
 
+pub spec fn moves_fairly(town: Town, path: [Step], may_rise: Bool) -> Bool {
+  opaque
+
+  every i in 1..path.size { is_fair_move(town, path[i - 1], path[i], may_rise) }
+}
+
 // Only thorns have changed the stock.
 pub spec fn only_bursts(before: Stock, after: Stock) -> Bool {
   after.balloons.size == before.balloons.size and every i in 0..before.balloons.size {
@@ -44,8 +50,16 @@ pub spec fn is_fair_toll(town: Town, path: [Step], at: Int) -> Bool {
   }
 }
 
+pub spec fn pays_every_toll(town: Town, path: [Step]) -> Bool {
+  opaque
+
+  every at in 1..path.size { is_fair_toll(town, path, at) }
+}
+
 // Each balloon that he has lost on the way is on a thorn that he passed, and no thorn has two.
 pub spec fn one_per_thorn(town: Town, path: [Step]) -> Bool {
+  opaque
+
   if path.size == 0 { return false }
 
   (before, after) = (path[0].stock.balloons, path[path.size - 1].stock.balloons)
@@ -73,6 +87,59 @@ pub spec fn runs_out_of_momentum(path: [Step]) -> Bool {
     every last in first..path.size {
       if path[first].stock.buoyancy() <= 0 {
         path[first].spot.row - path[last].spot.row <= rows_of_momentum(first)
+      }
+    }
+  }
+}
+
+// He has found footing or water, or is rising through the open sky.
+pub spec fn ends_a_leap(town: Town, step: Step) -> Bool {
+  town.can_stand(step.spot)
+    or town.tile(step.spot.column, step.spot.row) is :water
+    or (step.spot.row < 0 and step.stock.buoyancy() > 0)
+}
+
+// The tick on which the flight is over. If nothing ends it, that's when its time runs out.
+pub spec fn last_tick(town: Town, path: [Step]) -> Int {
+  if path.size > 1 and ends_a_leap(town, path[path.size - 1]) {
+    path[path.size - 1].tick
+  } else {
+    2000
+  }
+}
+
+// Which way the sum takes him from this step. It's `neither` if he hovers, or stone is in the way.
+pub type Pull = up | down | neither
+
+pub spec fn pull(town: Town, step: Step) -> Pull {
+  (column, row) = (step.spot.column, step.spot.row)
+  if step.stock.buoyancy() > 0 and town.fits_seller(column, row - 1) { return :up }
+  if step.stock.buoyancy() < 0 and town.fits_seller(column, row + 1) { return :down }
+  :neither
+}
+
+// Turns an upward distance or speed into one along the pull.
+spec fn along(way: Pull, upward: Int) -> Int {
+  if way is :down { -upward } else { upward }
+}
+
+// If he has been going up, he may coast on for 8 rows before he starts to sink.
+spec fn rows_excused(way: Pull, may_rise: Bool) -> Int {
+  if way is :down and may_rise { 8 } else { 0 }
+}
+
+// Over any stretch of the path on which he's pulled one way, he goes at least a row that way for
+// every 24 ticks after the first 40. `until` is the tick on which the path ends.
+pub spec fn follows_the_sum(town: Town, path: [Step], until: Int, may_rise: Bool) -> Bool {
+  opaque
+
+  every first in 0..path.size {
+    every last in first..path.size {
+      way = pull(town, path[last])
+      if way is not :neither and every i in first..last { pull(town, path[i]) == way } {
+        rows = along(way, path[first].spot.row - path[last].spot.row)
+        leaves = if last + 1 < path.size { path[last + 1].tick } else { until }
+        24 * (rows + rows_excused(way, may_rise)) >= leaves - path[first].tick - 40
       }
     }
   }

@@ -108,8 +108,23 @@ pub fn Town.tile(self, column: Int, row: Int) -> Tile {
   cell.tile
 }
 
+// A wall on the map, or anything beside the map or below it.
+spec fn Town.is_stone(self, column: Int, row: Int) -> Bool {
+  if not 0 <= column < @columns { return true }
+  if row < 0 { return false }
+  row >= @cells.size or column >= @cells[row].size or @cells[row][column].tile is :wall
+}
+
+pub spec fn Town.fits_seller(self, column: Int, row: Int) -> Bool {
+  opaque
+
+  not @is_stone(column, row) and not @is_stone(column, row - 1)
+}
+
 // Whether he can be here without his head or his feet being in a wall.
 pub fn Town.has_room(self, spot: Spot) -> Bool {
+  claim result == @fits_seller(spot.column, spot.row)
+
   @tile(spot.column, spot.row) is not :wall and @tile(spot.column, spot.row - 1) is not :wall
 }
 
