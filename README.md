@@ -38,6 +38,7 @@ These hold for every action within a day, in any town. Undo and restart replace 
 - The sum is 1, 2, 3 or 4 for each balloon in his hand, less 15 for himself and 1 for each balloon that he has sold.
 - A leap goes one cell at a time, and never into a wall. He moves down only while his weight is more than his lift. He moves up only if he jumped or set off lighter than air.
 - While he's lighter than air with no stone overhead he rises, and while he's heavier with no stone underfoot he sinks, by at least a row for every 24 ticks after the first 40. (A tick is a 40th of a second.) If he has jumped or been rising, he may be 8 rows behind that on the way down.
+- He goes sideways only the way that he leapt, or with the wind. So if he just drops in still air, his first move is up if he's light and down if he's heavy, and he stays put if he hovers or stone is in the way.
 - A leap goes on until the first footing or water that he meets, or until he rises off the top of the map, or else for 2,000 ticks.
 - Unless he sets off lighter than air, he gets at most 6 rows higher. If a thorn takes his spare lift on the way, he coasts up at most 9 more.
 - In a leap he loses a balloon exactly when he first touches a thorn and has one in hand, and it's his biggest. So each burst balloon is on a thorn that he passed, and no thorn takes two in one leap.

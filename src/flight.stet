@@ -52,7 +52,11 @@ fn next_climb(climb: Int, buoyancy: Int) -> Int {
 }
 
 // Balloons catch the wind, and coins hold him against it.
-fn wind_drift(stock: Stock) -> Int { wind_speed * stock.lift() / stock.weight() }
+fn wind_drift(stock: Stock) -> Int {
+  claim result >= 0
+
+  wind_speed * stock.lift() / stock.weight()
+}
 
 // Says which way he leaves a cell when he's this far from its middle, or 0 if he's still in it.
 fn crossing(offset: Int) -> Int {
@@ -119,7 +123,7 @@ fn biggest_held(stock: Stock) -> Color? {
 // He lands on the first place that his feet find, whether he's going up, across or down.
 pub fn plan(town: Town, from: Spot, stock: Stock, side: Side, aim: Aim) -> Flight {
   spec may_rise = aim.upward > 0 or stock.buoyancy() > 0
-  claim result.path[0].spot == from and result.path[0].stock == stock
+  claim result.path[0] == Step { spot: from, tick: 0, stock }
   claim pays_every_toll(town, result.path)
   claim one_per_thorn(town, result.path)
   claim runs_out_of_momentum(result.path)
@@ -132,6 +136,7 @@ pub fn plan(town: Town, from: Spot, stock: Stock, side: Side, aim: Aim) -> Fligh
     == (town.can_stand(result.end().spot) and result.end().spot.row >= 1)
   claim only_bursts(stock, result.end().stock)
   claim moves_fairly(town, result.path, may_rise)
+  claim drifts_fairly(town, result.path, aim.across * side.step)
 
   var path: List<Step> = [Step { spot: from, tick: 0, stock }]
   var spot = from, climb = aim.upward
@@ -139,8 +144,10 @@ pub fn plan(town: Town, from: Spot, stock: Stock, side: Side, aim: Aim) -> Fligh
   // How far he is from the middle of his cell, upward and to the right.
   var height = 0, shift = 0
   for tick in 1..max_ticks {
-    invariant path.size > 0 and path[0].spot == from and path[path.size - 1].spot == spot
-    invariant path[0].stock == stock and pays_every_toll(town, path)
+    invariant path.size > 0
+      and path[0] == Step { spot: from, tick: 0, stock }
+      and path[path.size - 1].spot == spot
+    invariant pays_every_toll(town, path)
     invariant one_per_thorn(town, path)
     invariant runs_out_of_momentum(path)
     invariant peak_is_in_range(path, altitude(spot, height) + 8 * max(climb, 0))
@@ -153,6 +160,8 @@ pub fn plan(town: Town, from: Spot, stock: Stock, side: Side, aim: Aim) -> Fligh
     invariant climb >= 0 or path[path.size - 1].stock.buoyancy() < 0
     invariant climb <= 0 or may_rise
     invariant moves_fairly(town, path, may_rise)
+    invariant drifts_fairly(town, path, aim.across * side.step)
+    invariant -half_cell <= shift <= half_cell and path[path.size - 1].tick < tick
 
     prove is_on_time(town, path, tick, may_rise)
     height += climb
@@ -190,4 +199,18 @@ pub fn plan(town: Town, from: Spot, stock: Stock, side: Side, aim: Aim) -> Fligh
   }
 
   Flight { path, ending: if town.can_stand(spot) { touchdown(spot) } else { :stranded } }
+}
+
+// The plainest case of the sum deciding. If he just lets go in still air, his first move is the way
+// that the sum pulls him, and if it doesn't pull him he stays where he is.
+pub proof fn the_sum_decides(town: Town, from: Spot, stock: Stock, side: Side) {
+  require town.tile(from.column, from.row) is not :wind(_)
+
+  claim if plan(town, from, stock, side, :drop) returns flight {
+    match pull(town, flight.path[0]) {
+      :up => flight.path.size > 1 and flight.path[1].spot == Spot { ..from, row: from.row - 1 }
+      :down => flight.path.size > 1 and flight.path[1].spot == Spot { ..from, row: from.row + 1 }
+      :neither => flight.path.size == 1
+    }
+  }
 }

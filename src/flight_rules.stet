@@ -16,6 +16,25 @@ pub spec fn moves_fairly(town: Town, path: [Step], may_rise: Bool) -> Bool {
   every i in 1..path.size { is_fair_move(town, path[i - 1], path[i], may_rise) }
 }
 
+// He goes sideways only the way that he leapt, or the way that the wind blows where he is.
+pub spec fn is_pushed(town: Town, from: Spot, to: Spot, push: Int) -> Bool {
+  across = to.column - from.column
+  across == 0
+    or across == push.sign()
+    or (town.tile(from.column, from.row) is :wind(way) and across == way.step)
+}
+
+// Every sideways move has a cause, and time passes: he enters at most two cells on a tick.
+pub spec fn drifts_fairly(town: Town, path: [Step], push: Int) -> Bool {
+  opaque
+
+  every i in 1..path.size {
+    is_pushed(town, path[i - 1].spot, path[i].spot, push)
+      and path[i].tick >= path[i - 1].tick
+      and (i == 1 or path[i].tick > path[i - 2].tick)
+  }
+}
+
 // Only thorns have changed the stock.
 pub spec fn only_bursts(before: Stock, after: Stock) -> Bool {
   after.balloons.size == before.balloons.size and every i in 0..before.balloons.size {
