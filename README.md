@@ -29,7 +29,7 @@ Wind ‹ › pushes a big bunch hardest, and coins hold him against it. A thorn 
 For a first sale, close the help with Space, press → twelve times, and then Space and Enter. That leaves him hovering, so aim a glide across the street.
 
 ## What's proved
-These hold for every action within a day, in any town. Undo and restart replace the whole day, and are only tested.
+These hold for every action within a day, in any town. Undo, restart and a change of town replace the whole day, and have their own rules below.
 
 - No balloon appears, vanishes or changes color, and one that's sold or lost never comes back.
 - A leap is made exactly when its preview has a landing place. It ends there, with the balloons that the preview gave, and only bursts can change those. He always ends up on firm footing.
@@ -47,6 +47,12 @@ These hold for every action within a day, in any town. Undo and restart replace 
 - He can let a balloon go exactly when he holds that color. Selling, tying, untying and letting go each move one balloon, and leave him where he is.
 - The score starts at 0, and goes up by one for each leap that's made. Nothing else in a day changes it.
 - The day is done exactly when he's home and every child has a balloon.
+
+These hold for every command that the player gives.
+
+- Undo brings back the town, the day and its score, his facing and his aim, as they were before the last change. A run of steps counts as one change, and never takes in a leap or a balloon's move. No earlier change is forgotten, even by a restart.
+- Restart gives the same town's morning, and the next town begins with its own.
+- Apart from those three, only a leap that's made changes the score, and it lands where the preview for his facing and aim said.
 
 When balloons are laid out for the picture, each gets a cell of its own, inside the map and off a list of cells to keep clear. Making that list, and drawing them there, are only tested.
 

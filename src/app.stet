@@ -3,7 +3,7 @@ import ./animation { Animation }
 import ./day { Day, Refusal }
 import ./flight { Aim, Flight }
 import ./rounds { Round }
-import ./stock { Balloon, Color }
+import ./stock { Balloon, Color, follows }
 import ./town { Side }
 
 pub type Command =
@@ -41,21 +41,95 @@ pub type App {
   is_mid_walk: Bool = false,
 }
 
-pub fn App.new(round: Round) -> App { App { round, today: round.morning() } }
+pub fn App.new(round: Round) -> App {
+  claim result.round == round and result.today == round.morning()
+  claim result.past.is_empty() and not result.is_mid_walk
+
+  App { round, today: round.morning() }
+}
+
+fn App.snapshot(self) -> Snapshot {
+  Snapshot { round: @round, today: @today, facing: @facing, aim: @aim }
+}
+
+spec fn App.is_back_at(self, earlier: Snapshot) -> Bool {
+  @round == earlier.round
+    and @today == earlier.today
+    and @facing == earlier.facing
+    and @aim == earlier.aim
+}
+
+spec fn App.differs_from(self, other: App) -> Bool {
+  @round != other.round or @today != other.today
+}
+
+// In a run of steps, undo would take back nothing but the walking.
+spec fn App.remembers_its_walk(self) -> Bool {
+  not @is_mid_walk
+    or (@past.last() is some(start)
+      and start.round == @round
+      and start.today.stock == @today.stock
+      and start.today.leaps == @today.leaps)
+}
 
 pub fn App.preview(self) -> Flight { @today.preview(@facing, @aim) }
 
-pub fn App.animate(edit self) { @animation = @animation?.advanced() }
+pub fn App.animate(edit self) {
+  claim self == App { ..old self, animation: @animation }
+
+  @animation = @animation?.advanced()
+}
 
 // A command cuts any animation short, so typing ahead does the same as waiting.
 pub fn App.obey(edit self, command: Command) {
+  // Undo goes back to the last thing that was remembered, and forgets only that.
+  claim if command is :undo {
+    if (old @past).last() is some(earlier) {
+      @is_back_at(earlier) and @past == (old @past)[..old @past.size - 1]
+    } else {
+      @is_back_at((old self).snapshot()) and @past.is_empty()
+    }
+  }
+
+  // Any other change is remembered, unless it only carries on a run of steps.
+  claim if command is not :undo {
+    if @differs_from(old self) and not (command is :go(_) and old @is_mid_walk) {
+      @past.size == old @past.size + 1
+        and @past[..old @past.size] == old @past
+        and (old self).is_back_at(@past[old @past.size])
+    } else {
+      @past == old @past
+    }
+  }
+
+  claim if @differs_from(old self) { @is_mid_walk == (command is :go(_)) }
+  claim if (old self).remembers_its_walk() { @remembers_its_walk() }
+
+  claim if command is :restart { @round == old @round and @today == @round.morning() }
+  claim if command is :next_round { @round == (old @round).next() and @today == @round.morning() }
+
+  // Nothing else replaces the day, and only a leap that's made counts toward the score.
+  spec shown = (old self).preview()
+  spec is_leap_made = command is :leap and shown.ending is :landed and not (old @today).is_done()
+  claim if command is not :undo | :restart | :next_round {
+    @round == old @round
+      and follows(old @today.stock.balloons, @today.stock.balloons)
+      and @today.leaps == old @today.leaps + if is_leap_made { 1 } else { 0 }
+  }
+
+  claim if is_leap_made {
+    @today.spot == shown.end().spot and @today.stock == shown.end().stock
+  } else {
+    command is not :leap or not @differs_from(old self)
+  }
+
   @animation = none
   if @today.is_done() and command is not :undo | :restart | :next_round { return }
 
-  before = Snapshot { round: @round, today: @today, facing: @facing, aim: @aim }
+  before = @snapshot()
   @notice = :nothing
   @attempt(command) catch refusal { @notice = :refused(refusal) }
-  if command is :undo or @today == before.today { return }
+  if command is :undo or (@round == before.round and @today == before.today) { return }
 
   is_step = command is :go(_)
   if not (is_step and @is_mid_walk) { @past.push(Frozen.of(before)) }

@@ -34,6 +34,36 @@ test "undo always leads back to the first morning" (round: Round, play: Play) {
   expect state.round == round and state.today == round.morning()
 }
 
+test "undo retraces each deed, and each run of steps as one" (round: Round, play: Play) {
+  var state = App.new(round), trail = List<(Round, Day)>(), was_walking = false
+  for (command, presses) in play {
+    // A few presses are enough for any key but an arrow.
+    for _ in 0..if command is :go(_) { presses } else { 1 + presses % 3 } {
+      before = (state.round, state.today)
+      state.obey(command)
+      after = (state.round, state.today)
+      if command is :undo {
+        expect after == (trail.pop() else before)
+        was_walking = false
+      } else if after != before {
+        if not (was_walking and command is :go(_)) { trail.push(before) }
+        was_walking = command is :go(_)
+      } else if command is :restart {
+        was_walking = false
+      }
+    }
+  }
+
+  for earlier in reverse trail {
+    state.obey(:undo)
+    expect (state.round, state.today) == earlier
+  }
+}
+
+test "the towns come in order, and then the first again" {
+  expect Round.all.map(round => round.next()) == [:windy_quays, :bell_tower, :market_street]
+}
+
 test "every remark fits on its line" (round: Round, play: Play) {
   var state = App.new(round)
   for (command, presses) in play {
