@@ -54,7 +54,11 @@ These hold for every command that the player gives.
 - Restart gives the same town's morning, and the next town begins with its own.
 - Apart from those three, only a leap that's made changes the score, and it lands where the preview for his facing and aim said.
 
-When balloons are laid out for the picture, each gets a cell of its own, inside the map and off a list of cells to keep clear. Making that list, and drawing them there, are only tested.
+These hold for the layout of every picture. Drawing the marks in their cells is only tested.
+
+- There's exactly one mark for each balloon, in a cell of its own inside the map. When nothing is moving, it has the right shape.
+- No balloon is placed on his head or feet, a child, a waiting child's number, the ▼ or the !.
+- The ▼ is placed where the leap lands. The ! is placed inside the map, and off him, the children and their numbers.
 
 ## What's only tested
 - That each town can be won in its par, by playing it with keys. Nothing shows that par can't be beaten.

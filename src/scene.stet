@@ -17,6 +17,12 @@ pub data Scene {
   escaping: (Balloon, Int)? = none,
 }
 
+// A balloon's character, and the cell that it's drawn in.
+data Mark { balloon: Balloon, shape: Char, spot: Spot }
+
+// Where the marks go that have to find room. `leap_end` is the cell of the ▼ or the !.
+data Layout { leap_end: Spot?, balloons: List<Mark> }
+
 type Rgb = (Int, Int, Int)
 
 const chalk: Rgb = (250, 245, 235)
@@ -107,8 +113,27 @@ fn above(spot: Spot, rows: Int) -> Spot { Spot { ..spot, row: spot.row - rows } 
 
 fn Scene.area(self) -> Area { Area { columns: @town.columns, rows: @town.cells.size } }
 
+spec fn Scene.is_in_picture(self, spot: Spot) -> Bool {
+  0 <= spot.column < @town.columns and 0 <= spot.row < @town.cells.size
+}
+
+// A mark here would cover his feet, his head, a child or a waiting child's number.
+spec fn Scene.would_hide_someone(self, spot: Spot) -> Bool {
+  (spot.column == @seller.column and 0 <= @seller.row - spot.row <= 1)
+    or any child in @town.children {
+      spot == child.spot
+        or (spot.column == child.spot.column
+          and spot.row == child.spot.row - 1
+          and not @stock.has_served(child.spot))
+    }
+}
+
 // The cells of the seller, the children, and the numbers of those who are waiting.
 fn Scene.people(self) -> List<Spot> {
+  claim every spot: Spot {
+    if @would_hide_someone(spot) { result.has(spot) }
+  }
+
   var spots: List<Spot> = [@seller, above(@seller, 1)]
   for child in @town.children {
     spots.push(child.spot)
@@ -116,6 +141,41 @@ fn Scene.people(self) -> List<Spot> {
   }
 
   spots
+}
+
+// The ▼ is in front of the people, the ! goes around them, and the balloons go around them all.
+fn Scene.lay_out(self) -> Layout {
+  claim if @preview is some(leap) {
+    result.leap_end is some(spot)
+      and if leap.ending is :landed {
+        spot == leap.end().spot
+      } else {
+        @is_in_picture(spot) and not @would_hide_someone(spot)
+      }
+  }
+
+  // There's one mark for each balloon, and it has a cell of its own that hides nothing.
+  claim is_permutation(result.balloons.map(mark => mark.balloon), @stock.balloons)
+  claim every i, mark in result.balloons {
+    @is_in_picture(mark.spot)
+      and not @would_hide_someone(mark.spot)
+      and result.leap_end != mark.spot
+      and every j in 0..i { result.balloons[j].spot != mark.spot }
+  }
+
+  claim if @escaping is none {
+    every mark in result.balloons { mark.shape == resting_shape(mark.balloon.place) }
+  }
+
+  var keep_clear = @people(), leap_end: Spot? = none
+  if @preview is some(leap) {
+    end = leap.end().spot
+    spot = if leap.ending is :landed { end } else { @area().nearest_free(end, keep_clear) }
+    keep_clear.push(spot)
+    leap_end = spot
+  }
+
+  Layout { leap_end, balloons: @place_balloons(keep_clear) }
 }
 
 pub fn Scene.paint(self, edit frame: Frame) {
@@ -126,10 +186,14 @@ pub fn Scene.paint(self, edit frame: Frame) {
   @put(edit frame, above(@seller, 1), "☻", skin)
   @put(edit frame, @seller, "Λ", chalk)
 
-  // The landing place is in front of the people, and the balloons go around them all.
-  var keep_clear = @people()
-  if @preview is some(leap) { keep_clear.push(@paint_landing(edit frame, leap)) }
-  @paint_balloons(edit frame, keep_clear)
+  marks = @lay_out()
+  if @preview is some(leap) and marks.leap_end is some(spot) {
+    @paint_ending(edit frame, leap, spot)
+  }
+
+  for mark in marks.balloons {
+    @put(edit frame, mark.spot, "{mark.shape}", balloon_rgb(mark.balloon.color))
+  }
 }
 
 fn Scene.paint_scenery(self, edit frame: Frame) {
@@ -158,17 +222,12 @@ fn Scene.paint_arc(self, edit frame: Frame, leap: Flight) {
   }
 }
 
-// Returns the cell that shows how the leap ends.
-fn Scene.paint_landing(self, edit frame: Frame, leap: Flight) -> Spot {
-  end = leap.end().spot
-  if leap.ending is :landed {
-    if end != @seller { put_badge(edit frame, end, "▼", chalk) }
-    return end
+fn Scene.paint_ending(self, edit frame: Frame, leap: Flight, spot: Spot) {
+  if leap.ending is not :landed {
+    @put(edit frame, spot, "!", warning)
+  } else if spot != @seller {
+    put_badge(edit frame, spot, "▼", chalk)
   }
-
-  spot = @area().nearest_free(end, @people())
-  @put(edit frame, spot, "!", warning)
-  spot
 }
 
 fn Scene.paint_railings(self, edit frame: Frame) {
@@ -225,11 +284,21 @@ fn Scene.mark_for(self, balloon: Balloon, earlier: [Balloon]) -> (Char, Wish) {
   }
 }
 
-fn Scene.paint_balloons(self, edit frame: Frame, keep_clear: [Spot]) {
+spec fn resting_shape(place: Place) -> Char {
+  match place {
+    :held | :tied(_) | :sold(_) => '●'
+    :let_go(_) => '○'
+    :burst(_) => 'ʃ'
+  }
+}
+
+fn Scene.place_balloons(self, keep_clear: [Spot]) -> List<Mark> {
   balloons = @stock.balloons.sorted_by(balloon => precedence(balloon.place))
   marks = List.filled_by(balloons.size, index => @mark_for(balloons[index], balloons[..index]))
   spots = @area().arrange(marks.map(((_, wish)) => wish), keep_clear)
-  for index, (mark, _) in marks {
-    @put(edit frame, spots[index], "{mark}", balloon_rgb(balloons[index].color))
-  }
+  List.filled_by(balloons.size, index => Mark {
+    balloon: balloons[index],
+    shape: marks[index].0,
+    spot: spots[index],
+  })
 }
