@@ -56,6 +56,7 @@ These hold for every command that the player gives.
 
 These hold for the layout of every picture. Drawing the marks in their cells is only tested.
 
+- When nothing is moving, the picture is laid out from the day's own town, spot, balloons and preview. The top line's held, tied, sold and lost are true counts of the balloons.
 - There's exactly one mark for each balloon, in a cell of its own inside the map. When nothing is moving, it has the right shape.
 - No balloon is placed on his head or feet, a child, a waiting child's number, the ▼ or the !.
 - The ▼ is placed where the leap lands. The ! is placed inside the map, and off him, the children and their numbers.

@@ -72,7 +72,16 @@ fn help_dialog(edit state: App) {
   })
 }
 
-fn screen(state: App) -> Frame {
+// What the picture and the lines around it show at this moment.
+fn scene_of(state: App) -> Scene {
+  claim result.town == state.today.town
+  claim if state.animation is none {
+    result.seller == state.today.spot
+      and result.stock == state.today.stock
+      and result.escaping is none
+      and (state.today.is_done() or result.preview == state.preview())
+  }
+
   var now = Scene {
     town: state.today.town,
     seller: state.today.spot,
@@ -81,6 +90,11 @@ fn screen(state: App) -> Frame {
   }
 
   if state.animation is some(playing) { playing.rewind(edit now) }
+  now
+}
+
+fn screen(state: App) -> Frame {
+  now = scene_of(state)
   is_in_flight = state.animation is some(:leaping(_, _))
 
   var picture = Frame.new((screen_columns, town_rows))

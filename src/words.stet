@@ -136,6 +136,12 @@ pub fn farewell(state: App) -> Text {
 
 // Where all of the balloons are.
 pub fn ledger(carried: Stock) -> Text {
+  spec in_hand = carried.balloons.count(balloon => balloon.place is :held)
+  spec on_railings = carried.balloons.count(balloon => balloon.place is :tied(_))
+  spec with_children = carried.balloons.count(balloon => balloon.place is :sold(_))
+  spec others = carried.balloons.size - in_hand - on_railings - with_children
+  claim result == "held {in_hand}  tied {on_railings}  sold {with_children}  lost {others}"
+
   var held = 0, tied = 0, sold = 0, lost = 0
   for balloon in carried.balloons {
     match balloon.place {
