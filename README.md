@@ -32,7 +32,7 @@ For a first sale, close the help with Space, press → twelve times, and then Sp
 These hold for every action within a day, in any town. Undo, restart and a change of town replace the whole day, and have their own rules below.
 
 - No balloon appears, vanishes or changes color, and one that's sold or lost never comes back.
-- A leap is made exactly when its preview has a landing place. It ends there, with the balloons that the preview gave, and only bursts can change those. He always ends up on firm footing.
+- A leap is made exactly when its preview has a landing place. It ends there, with the balloons that the preview gave, and only bursts can change those. He always ends up on stone, a ledge or a roof, and never in a wall or in water.
 - A step takes him one column to the side asked, and at most one stair up or down. It's made exactly when there's footing there, unless that's out of the picture, or is down a stair while he doesn't sink.
 - Wherever he walks or lands, his head and feet are inside the town's map.
 - The sum is 1, 2, 3 or 4 for each balloon in his hand, less 15 for himself and 1 for each balloon that he has sold.
@@ -52,7 +52,7 @@ These hold for every command that the player gives.
 
 - Undo brings back the town, the day and its score, his facing and his aim, as they were before the last change. A run of steps counts as one change, and never takes in a leap or a balloon's move. No earlier change is forgotten, even by a restart.
 - Restart gives the same town's morning, and the next town begins with its own.
-- Apart from those three, only a leap that's made changes the score, and it lands where the preview for his facing and aim said.
+- Apart from those three, only a leap that's made changes the score. He moves only by a step to the side asked, or by a leap to where the preview for his facing and aim said.
 
 These hold for the layout of every picture. Drawing the marks in their cells is only tested.
 
@@ -64,7 +64,7 @@ These hold for the layout of every picture. Drawing the marks in their cells is 
 ## What's only tested
 - That each town can be won in its par, by playing it with keys. Nothing shows that par can't be beaten.
 - Exactly how high and fast he goes within those limits, and the wind.
-- Reading the maps, and which cells count as walls and footing.
+- Reading the maps, and that every cell that looks like footing counts as it.
 - The screen and the keys. From every standing place in the three towns, tests look for his head and feet, the ▼ or the !, the children, and each balloon in its color and close to whoever has it. They try a sample of the places that the balloons could be in.
 
 ## The code

@@ -4,7 +4,7 @@ import ./day { Day, Refusal }
 import ./flight { Aim, Flight }
 import ./rounds { Round }
 import ./stock { Balloon, Color, follows }
-import ./town { Side }
+import ./town { Side, is_next_to }
 
 pub type Command =
   | go(Side)
@@ -115,6 +115,15 @@ pub fn App.obey(edit self, command: Command) {
     @round == old @round
       and follows(old @today.stock.balloons, @today.stock.balloons)
       and @today.leaps == old @today.leaps + if is_leap_made { 1 } else { 0 }
+  }
+
+  // He moves only by a step to the side asked, or by a leap to the place that was shown.
+  claim if command is not :go(_) | :leap | :undo | :restart | :next_round {
+    @today.spot == old @today.spot
+  }
+
+  claim if command is :go(side) and @today.spot != old @today.spot {
+    is_next_to(old @today.spot, side, @today.spot)
   }
 
   claim if is_leap_made {

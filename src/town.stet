@@ -129,6 +129,13 @@ pub fn Town.has_room(self, spot: Spot) -> Bool {
 }
 
 pub fn Town.can_stand(self, spot: Spot) -> Bool {
+  // He never stands in stone, in water or on a thorn, and there's something solid under his feet.
+  claim if result {
+    @fits_seller(spot.column, spot.row)
+      and @tile(spot.column, spot.row) is not :water | :thorn
+      and @tile(spot.column, spot.row + 1) is not :air | :window | :wind(_) | :water | :thorn
+  }
+
   @has_room(spot)
     and @tile(spot.column, spot.row) is :air | :window | :wind(_)
     and @tile(spot.column, spot.row + 1) is :wall | :ledge | :roof
