@@ -1,4 +1,5 @@
 // A Session runs the view with no terminal.
+import ./animation { Animation }
 import ./pictures
 import ./rounds { Round }
 import ./routes
@@ -352,4 +353,57 @@ test "the picture agrees with the top line and the aim line" (round: Round, play
     expect picture_in(text).count("▼") == text.count("He lands at ▼.")
     expect shows_seller(text)
   }
+}
+
+// The colors that the screen says the leap would burst, in alphabetical order.
+fn warned_colors(text: Str) -> List<Text> {
+  (_, some(rest)) = text.cut_text("Bursts ") else return []
+  (names, some(_)) = rest.cut('!') else panic("the warning is cut short")
+  names.split_text(", ").map(name => "{name}").sorted()
+}
+
+fn burst_colors(state: App) -> List<Text> {
+  state.today.stock.balloons
+    .filter(balloon => balloon.place is :burst(_))
+    .map(balloon => "{balloon.color.name}")
+    .sorted()
+}
+
+test "each leap from a winning route costs just the balloons that the screen warned of" {
+  var guide = Player(:bell_tower), player = Player(:bell_tower), costly_leaps = 0
+  guide.follow_route()
+  for keys in guide.typed {
+    _ = player.press(keys)
+    _ = player.watch()  // Until he has landed, the screen is still about the last leap.
+    for aim in Aim.all {
+      var state = copy player.state
+      while state.aim != aim and not state.today.is_done() {
+        state.obey(if Int(state.aim) < Int(aim) { :aim_higher } else { :aim_lower })
+      }
+
+      (warned, earlier) = (warned_colors(screen(state).text()), burst_colors(state))
+      state.obey(:leap)
+      expect burst_colors(state) == (earlier + warned).sorted()
+      if not warned.is_empty() { costly_leaps += 1 }
+    }
+  }
+
+  expect costly_leaps > 0
+}
+
+test "every burst is warned of, even if he lands where he stood" {
+  town = Town.from_map("\n\n\n\n*\n\n*\n\n\nH\n#")
+  stock = Stock.new([:blue, :blue, :green, :green, :yellow, :red])
+  leap = flight.plan(town, town.home, stock, :right, :straight_up)
+  expect words.forecast(leap) == "He lands here. Bursts blue, red!"
+}
+
+test "in mid-leap a balloon is whole until he reaches the thorn, and the ▼ stays where it was" {
+  town = Frozen.of(Town.from_map("\n   *\n\nH\n#\n\n\n" + "#".repeat(40)))
+  leap = flight.plan(town, town.home, Stock.new([:blue, :red, :red, :red]), :right, :glide)
+  column = each(0..=3)
+  var now = Scene { town, seller: leap.end().spot, stock: leap.end().stock }
+  Animation.leaping(leap, column).rewind(edit now)
+  expect now.seller == Spot { column, row: 3 } and now.preview == leap
+  expect now.stock.lift() == if column < 3 { 15 } else { 11 }
 }
