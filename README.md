@@ -66,6 +66,7 @@ These hold for the layout of every picture. Drawing the marks in their cells is 
 - Exactly how high and fast he goes within those limits, and the wind.
 - Reading the maps, and that every cell that looks like footing counts as it.
 - That the screen warns of just the balloons that a leap bursts.
+- That each town's map fits the picture, that the balloons look like their colors, and the warning that he's short of a color.
 - The screen and the keys. From every standing place in the three towns, tests look for his head and feet, the ▼ or the !, the children, and each balloon in its color and close to whoever has it. They try a sample of the places that the balloons could be in.
 
 ## The code

@@ -88,3 +88,11 @@ test "the day is done when everyone is served and he's home" {
   day.walk_to(0)
   expect day.is_done() and day.leaps == 2
 }
+
+test "he's short of a color once a thorn has burst one that's needed" {
+  town = Town.from_map("\n\n\n*\n\n\nH r\n###")
+  var day = Day.new(town, [:red, :blue, :blue, :blue])
+  expect day.shortage() is none
+  _ = day.leap(:right, :straight_up)
+  expect day.shortage() == :red
+}

@@ -237,3 +237,15 @@ test "nothing is hidden, wherever he and his balloons are" (
   set_time_limit(120s)  // Each case paints a few hundred pictures.
   expect_nothing_hidden(round, fates, side, aim)
 }
+
+// The other tests find a balloon by `balloon_color`, so they'd pass with any colors at all.
+test "each balloon looks like the color that it's called" {
+  color = each(Color.all)
+  :rgb(red, green, blue) = balloon_color(color) else panic("it isn't a 24-bit color")
+  expect (red > 200, green > 200, blue > 200) == match color {
+    :yellow => (true, true, false)
+    :green => (false, true, false)
+    :blue => (false, false, true)
+    :red => (true, false, false)
+  }
+}

@@ -407,3 +407,34 @@ test "in mid-leap a balloon is whole until he reaches the thorn, and the ▼ sta
   expect now.seller == Spot { column, row: 3 } and now.preview == leap
   expect now.stock.lift() == if column < 3 { 15 } else { 11 }
 }
+
+// The proofs keep everything inside the map, so all of the map has to be on the screen.
+test "every town's map is exactly the size of the picture" {
+  town = each(Round.all).morning().town
+  expect (town.columns, town.cells.size) == (screen_columns, town_rows)
+}
+
+test "a bigger window shows the whole screen, in its middle" {
+  (columns, rows) = each((81, 25), (90, 30), (200, 60))
+  var small = Player(), big = Player(size: (columns, rows))
+  (left_margin, top_margin) = ((columns - 80) / 2, (rows - 24) / 2)
+  shown = big.press("").lines()
+  for row, line in small.press("").lines() {
+    expect shown[top_margin + row].trim_end() == (" ".repeat(left_margin) + line).trim_end()
+  }
+}
+
+test "the top line shows the score, and undo takes a leap off it" {
+  var player = Player()
+  _ = player.press(down)  // Each glide along the street lands on the next cell.
+  for leaps in 1..=3 { expect player.press(" ").contains("leaps {leaps}, par 4") }
+
+  expect player.press("z").contains("leaps 2, par 4")
+}
+
+test "the sum line says exactly what he has to spare" {
+  var player = Player()
+  expect player.press("2x").contains("Lift 16 - body 15 - coins 0 = +1 rises")
+  expect player.press("1x").contains("Lift 15 - body 15 - coins 0 = 0 hovers")
+  expect player.press("z2x").contains("Lift 14 - body 15 - coins 0 = -1 sinks")
+}
