@@ -170,7 +170,9 @@ pub fn plan(town: Town, from: Spot, stock: Stock, side: Side, aim: Aim) -> Fligh
       next = Spot { ..spot, row: spot.row - up }
       if town.has_room(next) {
         (spot, height) = (next, height - up * cell_size)
-        if enter(edit path, town, spot, tick) is some(ending) { return Flight { path, ending } }
+        ending = enter(edit path, town, spot, tick)
+        prove left_each_cell_on_time(town, path, may_rise)  // This keeps the proof quick.
+        if ending is some(how) { return Flight { path, ending: how } }
       } else {
         (height, climb) = (0, 0)
       }
@@ -179,7 +181,6 @@ pub fn plan(town: Town, from: Spot, stock: Stock, side: Side, aim: Aim) -> Fligh
     carried = path[path.size - 1].stock
     climb = next_climb(climb, carried.buoyancy())
     prove is_on_pace(town, path, tick + 1, height, climb, may_rise)
-    prove left_each_cell_on_time(town, path, may_rise)
     prove is_on_time(town, path, tick, may_rise)
     var speed = aim.across * side.step
     if town.tile(spot.column, spot.row) is :wind(way) { speed += way.step * wind_drift(carried) }
@@ -190,7 +191,9 @@ pub fn plan(town: Town, from: Spot, stock: Stock, side: Side, aim: Aim) -> Fligh
       next = Spot { ..spot, column: spot.column + right }
       if town.has_room(next) {
         (spot, shift) = (next, shift - right * cell_size)
-        if enter(edit path, town, spot, tick) is some(ending) { return Flight { path, ending } }
+        ending = enter(edit path, town, spot, tick)
+        prove left_each_cell_on_time(town, path, may_rise)  // This keeps the proof quick.
+        if ending is some(how) { return Flight { path, ending: how } }
       } else {
         // He slides along the wall, and goes on as soon as he's past it.
         shift = right * half_cell

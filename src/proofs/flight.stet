@@ -25,16 +25,6 @@ spec fn best_lead(town: Town, path: [Step]) -> Int {
   max(here, best_lead(town, path[..path.size - 1]))
 }
 
-proof fn best_lead_is_best(town: Town, path: [Step], first: Int) {
-  require 0 <= first < path.size
-  require every i in first..path.size { pull(town, path[i]) == pull(town, path[path.size - 1]) }
-
-  claim best_lead(town, path)
-    >= lead(pull(town, path[first]), path[first].spot.row, path[first].tick)
-
-  if first < path.size - 1 { best_lead_is_best(town, path[..path.size - 1], first) }
-}
-
 // It isn't too late for him to be in the path's last cell.
 spec fn is_on_time(town: Town, path: [Step], tick: Int, may_rise: Bool) -> Bool {
   last = path.last() else return true
@@ -82,7 +72,5 @@ proof fn punctual_path_follows_the_sum(town: Town, path: [Step], until: Int, may
           >= lead(pull(town, path[last]), path[first].spot.row, path[first].tick)
       }
     }
-  } by {
-    best_lead_is_best(town, path[..last + 1], first)
   }
 }
