@@ -12,6 +12,8 @@
 6. **The day ends at home, with everyone served,** and every town has a route that does it.
 7. **Wherever he stands, I can see him,** head and feet, and I can see where his leap will land before I make it.
 8. **I can count every balloon in the picture** when nothing is moving, and they agree with the top line. Each has a mark of its own, in its own color, and none covers the seller, the ▼, the !, a child or a waiting child's number.
+9. **The score is my leaps.** Each leap that I make adds one, even if it ends where it began, and nothing else does.
+10. **Undo gives me back what I had,** score and all, and a restart gives me the same town's morning.
 
 ## Other rules
 - A leap that would end in the open sky, in water or stuck in the air is refused, so he can't fall or be hurt.

@@ -37,9 +37,9 @@ These hold for every action within a day, in any town. Undo, restart and a chang
 - Wherever he walks or lands, his head and feet are inside the town's map.
 - The sum is 1, 2, 3 or 4 for each balloon in his hand, less 15 for himself and 1 for each balloon that he has sold.
 - A leap goes one cell at a time, and never into a wall. He moves down only while his weight is more than his lift. He moves up only if he jumped or set off lighter than air.
-- While he's lighter than air with no stone overhead he rises, and while he's heavier with no stone underfoot he sinks, by at least a row for every 24 ticks after the first 40. (A tick is a 40th of a second.) If he has jumped or been rising, he may be 8 rows behind that on the way down.
+- While he's lighter than air with no stone overhead he rises, and while he's heavier with no stone underfoot he sinks, by at least a row for every 24 ticks of the leap's clock after the first 40. If he jumped or set off lighter than air, he may be 8 rows behind that on the way down.
 - He goes sideways only the way that he leapt, or with the wind. So if he just drops in still air, his first move is up if he's light and down if he's heavy, and he stays put if he hovers or stone is in the way.
-- A leap goes on until the first footing or water that he meets, or until he rises off the top of the map, or else for 2,000 ticks.
+- A leap never goes on past the first footing or water that he meets.
 - Unless he sets off lighter than air, he gets at most 6 rows higher. If a thorn takes his spare lift on the way, he coasts up at most 9 more.
 - In a leap he loses a balloon exactly when he first touches a thorn and has one in hand, and it's his biggest. So each burst balloon is on a thorn that he passed, and no thorn takes two in one leap.
 - A child buys one balloon at most, of the color that they want, from beside them. The sale adds one coin and takes away that balloon's lift.
@@ -54,20 +54,23 @@ These hold for every command that the player gives.
 - Restart gives the same town's morning, and the next town begins with its own.
 - Apart from those three, only a leap that's made changes the score. He moves only by a step to the side asked, or by a leap to where the preview for his facing and aim said.
 
-These hold for the layout of every picture. Drawing the marks in their cells is only tested.
+These hold for the layout of every picture. Drawing the marks and the top line on the screen is only tested.
 
-- When nothing is moving, the picture is laid out from the day's own town, spot, balloons and preview. The top line's held, tied, sold and lost are true counts of the balloons.
+- When nothing is moving, the picture is laid out from the day's own town, spot and balloons, and until the day is done, its preview. The top line's held, tied, sold and lost are true counts of the balloons.
 - There's exactly one mark for each balloon, in a cell of its own inside the map. When nothing is moving, it has the right shape.
 - No balloon is placed on his head or feet, a child, a waiting child's number, the ▼ or the !.
 - The ▼ is placed where the leap lands. The ! is placed inside the map, and off him, the children and their numbers.
 
+## What's checked as it runs
+The proofs cover the calls that return, and don't show that nothing panics. The game panics, and doesn't carry on, if a town's map is malformed or its home is out of sight, or if the picture has no free cell left for a mark. The tests meet none of those in the three towns.
+
 ## What's only tested
 - That each town can be won in its par, by playing it with keys. Nothing shows that par can't be beaten.
-- Exactly how high and fast he goes within those limits, and the wind.
-- Reading the maps, and that every cell that looks like footing counts as it.
+- Exactly how high, far and fast he goes within those limits, which aims are jumps, the wind's strength, and the reason that's given for a refusal.
+- Each town's morning, and the order of the towns. That includes reading the maps, and that every cell that looks like footing counts as it.
 - That the screen warns of just the balloons that a leap bursts.
 - That each town's map fits the picture, that the balloons look like their colors, and the warning that he's short of a color.
-- The screen and the keys. From every standing place in the three towns, tests look for his head and feet, the ▼ or the !, the children, and each balloon in its color and close to whoever has it. They try a sample of the places that the balloons could be in.
+- The screen, the animations and the keys. From every standing place in the three towns, tests look for his head and feet, the ▼ or the !, the children, and each balloon in its color and close to whoever has it. They try a sample of the places that the balloons could be in.
 
 ## The code
-The rules are in src/stock.stet (balloons and weight), src/town.stet (the map), src/flight.stet (leaps, with the terms of their claims in src/flight_rules.stet) and src/day.stet (actions). src/rounds.stet lists the towns, whose maps are in src/towns/. A new town also needs a winning route in src/routes.tests. The rest is the interface, where src/scene.stet paints the picture and src/layout.stet keeps its marks apart.
+The rules are in src/stock.stet (balloons and weight), src/town.stet (the map), src/flight.stet (leaps, with the terms of their claims in src/flight_rules.stet and their proof in src/proofs/) and src/day.stet (actions). src/rounds.stet lists the towns, whose maps are in src/towns/. A new town also needs a winning route in src/routes.tests. The rest is the interface, where src/scene.stet paints the picture and src/layout.stet keeps its marks apart.
