@@ -438,3 +438,15 @@ test "the sum line says exactly what he has to spare" {
   expect player.press("1x").contains("Lift 15 - body 15 - coins 0 = 0 hovers")
   expect player.press("z2x").contains("Lift 14 - body 15 - coins 0 = -1 sinks")
 }
+
+test "a drop over a jetty's pier is refused for the stone, and not for being stuck in the air" {
+  var player = Player(:windy_quays)
+  _ = player.press("4x1x " + left.repeat(5) + down + down)
+  before = player.state.today
+  expect before.spot == Spot { column: 28, row: 14 }
+
+  text = player.press(" ")
+  expect text.contains("-1 sinks") and player.state.today == before
+  expect not text.contains("stuck in the air")
+  expect text.contains("There's stone in the way. He stays put until a leap has a landing place.")
+}
