@@ -94,6 +94,7 @@ fn enter(edit path: List<Step>, town: Town, spot: Spot, tick: Int) -> Ending? {
   claim if one_per_thorn(town, old path) { one_per_thorn(town, path) }
   claim only_bursts(path[path.size - 2].stock, path[path.size - 1].stock)
   claim path[path.size - 1].stock.buoyancy() <= path[path.size - 2].stock.buoyancy()
+  claim if result is some(ending) { is_true_ending(town, path[path.size - 1], ending) }
   claim (result is some(:landed | :out_of_sight)) == town.can_stand(spot)
   claim (result == some(Ending.landed)) == (town.can_stand(spot) and is_in_sight(spot))
 
@@ -134,6 +135,7 @@ pub fn plan(town: Town, from: Spot, stock: Stock, side: Side, aim: Aim) -> Fligh
 
   claim (result.ending is :landed)
     == (town.can_stand(result.end().spot) and result.end().spot.row >= 1)
+  claim if town.can_stand(from) { is_true_ending(town, result.end(), result.ending) }
   claim only_bursts(stock, result.end().stock)
   claim moves_fairly(town, result.path, may_rise)
   claim drifts_fairly(town, result.path, aim.across * side.step)

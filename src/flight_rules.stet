@@ -118,6 +118,18 @@ pub spec fn ends_a_leap(town: Town, step: Step) -> Bool {
     or (step.spot.row < 0 and step.stock.buoyancy() > 0)
 }
 
+// What he's told about a leap is true of the step that it ends on.
+pub spec fn is_true_ending(town: Town, end: Step, ending: Ending) -> Bool {
+  (column, row) = (end.spot.column, end.spot.row)
+  match ending {
+    :landed => town.can_stand(end.spot) and row >= 1
+    :out_of_sight => town.can_stand(end.spot) and row < 1
+    :blown_away => row < 0 and end.stock.buoyancy() > 0
+    :in_water => town.tile(column, row) is :water
+    :stranded => not ends_a_leap(town, end) and town.tile(column, row + 1) is not :wall
+  }
+}
+
 // The tick on which the flight is over. If nothing ends it, that's when its time runs out.
 pub spec fn last_tick(town: Town, path: [Step]) -> Int {
   if path.size > 1 and ends_a_leap(town, path[path.size - 1]) {

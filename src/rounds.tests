@@ -1,7 +1,8 @@
 import ./flight
 import ./routes
 import ./spot { Spot }
-import ./stock { Stock }
+import ./stock { Color, Stock }
+import ./town { Side }
 
 test "every round can be won, in its par" {
   round = each(Round.all)
@@ -49,4 +50,18 @@ test "the thorn by the bell tower's bridge bursts one balloon, though he falls b
   hovering = Stock.new([:yellow, :blue, :blue, :red, :red])
   leap = flight.plan(town, Spot { column: 57, row: 14 }, hovering, :left, :high)
   expect leap.ending == :landed and leap.end().stock.colors_at(:burst(thorn)) == [:red]
+}
+
+test "a seller who sinks is never stuck in the air, wherever he leaps from" {
+  (town, side, aim) = (each(Round.all).morning().town, each(Side.all), each(flight.Aim.all))
+  for row in 0..town.cells.size {
+    for column in 0..town.columns {
+      spot = Spot { column, row }
+      if not town.can_stand(spot) { continue }
+      for lift in 0..15 {
+        heavy = Stock.new(List.filled(lift, Color.yellow))
+        expect flight.plan(town, spot, heavy, side, aim).ending != :stranded
+      }
+    }
+  }
 }
