@@ -19,7 +19,7 @@
 - A leap that would end in the open sky, in water or stuck in the air is refused, so he can't fall or be hurt.
 - A step or a leap that would leave his head above the picture is refused, with the reason. So he can stand on the bell tower's shoulders, but no higher. In mid-leap he may pass above the picture.
 - The warning ! is drawn where a refused leap would end, or in the nearest free cell if that's above the picture or would hide someone.
-- A leap ends at the first footing that his feet reach, even on the way up. Balconies, bridges and roofs can be passed through from below, and dropped through from above. Stone can't, and he slides along it.
+- A leap ends at the first footing that his feet reach, even on the way up. Balconies, bridges and roofs can be passed through from below, and dropped through from above. Stone can't, and he slides along it. A drop through a deck that lies on a stone pier is refused, since there's stone in the way.
 - A thorn catches him in its own column, anywhere from his feet to the cell above his head. If two are in reach at once, only the upper one does. It bursts one balloon at most in a leap, and none if he set off touching it.
 - He can walk whatever his buoyancy is, but never off an edge. He can go down a step only while he sinks. If the next column has footing both a step up and a step down, he goes up.
 - He can reach a child or a railing from its own cell, or from the next one on either side.

@@ -33,6 +33,7 @@ These hold for every action within a day, in any town. Undo, restart and a chang
 
 - No balloon appears, vanishes or changes color, and one that's sold or lost never comes back.
 - A leap is made exactly when its preview has a landing place. It ends there, with the balloons that the preview gave, and only bursts can change those. He always ends up on stone, a ledge or a roof, and never in a wall or in water.
+- A refused leap really would end as its preview says: on footing that's out of sight, rising through the open sky, in water, on stone where he can't stand, or in the air with no stone underfoot.
 - A step takes him one column to the side asked, and at most one stair up or down. It's made exactly when there's footing there, unless that's out of the picture, or is down a stair while he doesn't sink.
 - Wherever he walks or lands, his head and feet are inside the town's map.
 - The sum is 1, 2, 3 or 4 for each balloon in his hand, less 15 for himself and 1 for each balloon that he has sold.
@@ -66,7 +67,8 @@ The proofs cover the calls that return, and don't show that nothing panics. The 
 
 ## What's only tested
 - That each town can be won in its par, by playing it with keys. Nothing shows that par can't be beaten.
-- Exactly how high, far and fast he goes within those limits, which aims are jumps, the wind's strength, and the reason that's given for a refusal.
+- Exactly how high, far and fast he goes within those limits, which aims are jumps, the wind's strength, and the words for a refusal.
+- That a seller who sinks is never stuck in the air, from any standing place in the three towns.
 - Each town's morning, and the order of the towns. That includes reading the maps, and that every cell that looks like footing counts as it.
 - That the screen warns of just the balloons that a leap bursts.
 - That each town's map fits the picture, that the balloons look like their colors, and the warning that he's short of a color.

@@ -19,7 +19,8 @@ test "a leap moves him only to the place that was shown" (round: Round, play: Pl
     }
 
     // What goes up while he's heavy has to come down.
-    expect before.stock.buoyancy() >= 0 or shown.ending is :landed | :out_of_sight | :in_water
+    expect before.stock.buoyancy() >= 0
+      or shown.ending is :landed | :out_of_sight | :in_water | :wedged
   }
 }
 

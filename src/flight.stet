@@ -37,7 +37,8 @@ pub table Aim | across: Int | upward: Int {
 pub data Step { spot: Spot, tick: Int, stock: Stock }
 
 // With `out_of_sight` he would find footing, but too high up for all of him to be in the picture.
-pub type Ending = landed | out_of_sight | blown_away | in_water | stranded
+// With `wedged` he would stop on stone where he can't stand, as in a deck that lies on a pier.
+pub type Ending = landed | out_of_sight | blown_away | in_water | wedged | stranded
 
 // The path starts where he stood.
 pub data Flight { path: List<Step>, ending: Ending } where path.size > 0
@@ -65,6 +66,12 @@ fn crossing(offset: Int) -> Int {
 
 fn touchdown(footing: Spot) -> Ending {
   if is_in_sight(footing) { :landed } else { :out_of_sight }
+}
+
+// How a leap ends if he gets no further than this.
+fn standstill(town: Town, spot: Spot) -> Ending {
+  if town.can_stand(spot) { return touchdown(spot) }
+  if town.tile(spot.column, spot.row + 1) is :wall { :wedged } else { :stranded }
 }
 
 // Moves him into a cell, and returns how the flight ends if it ends there. A thorn bursts his
@@ -203,7 +210,7 @@ pub fn plan(town: Town, from: Spot, stock: Stock, side: Side, aim: Aim) -> Fligh
     }
   }
 
-  Flight { path, ending: if town.can_stand(spot) { touchdown(spot) } else { :stranded } }
+  Flight { path, ending: standstill(town, spot) }
 }
 
 // The plainest case of the sum deciding. If he just lets go in still air, his first move is the way

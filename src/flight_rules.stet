@@ -126,6 +126,7 @@ pub spec fn is_true_ending(town: Town, end: Step, ending: Ending) -> Bool {
     :out_of_sight => town.can_stand(end.spot) and row < 1
     :blown_away => row < 0 and end.stock.buoyancy() > 0
     :in_water => town.tile(column, row) is :water
+    :wedged => not ends_a_leap(town, end) and town.tile(column, row + 1) is :wall
     :stranded => not ends_a_leap(town, end) and town.tile(column, row + 1) is not :wall
   }
 }

@@ -51,6 +51,7 @@ table outcome(ending: Ending) -> Str {
   :out_of_sight => "He'd land out of sight."
   :blown_away   => "He'd float away."
   :in_water     => "He'd fall in the water."
+  :wedged       => "There's stone in the way."
   :stranded     => "He'd be stuck in the air."
 }
 
