@@ -450,3 +450,9 @@ test "a drop over a jetty's pier is refused for the stone, and not for being stu
   expect not text.contains("stuck in the air")
   expect text.contains("There's stone in the way. He stays put until a leap has a landing place.")
 }
+
+test "undoing a restart or a change of town gives back the color that was picked" {
+  var player = Player(:windy_quays)
+  _ = player.press(right.repeat(4) + "4" + each("r", "n") + "z")
+  expect player.press("t").contains("Tied here: red.")
+}
