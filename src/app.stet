@@ -179,3 +179,22 @@ fn App.undo(edit self) {
   (@round, @today, @facing, @aim) = (earlier.round, earlier.today, earlier.facing, earlier.aim)
   @is_mid_walk = false
 }
+
+// Undoing a change gives back the whole App, so a field that's added later can't be forgotten.
+// Only the remark, the animation, the help and the run of steps don't come back.
+pub fn undo_gives_everything_back(before: App, command: Command) -> Bool {
+  claim result
+
+  var after = copy before
+  after.obey(command)
+  if after.past.size <= before.past.size { return true }
+
+  after.obey(:undo)
+  after == App {
+    ..before,
+    notice: after.notice,
+    animation: none,
+    is_reading_help: after.is_reading_help,
+    is_mid_walk: false,
+  }
+}
