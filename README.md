@@ -51,7 +51,7 @@ These hold for every action within a day, in any town. Undo, restart and a chang
 
 These hold for every command that the player gives.
 
-- Undo brings back the town, the day and its score, his facing and his aim, as they were before the last change. A run of steps counts as one change, and never takes in a leap or a balloon's move. No earlier change is forgotten, even by a restart.
+- Undo brings back the town, the day and its score, his facing, his aim and the picked color, as they were before the last change. A run of steps counts as one change, and never takes in a leap or a balloon's move. No earlier change is forgotten, even by a restart.
 - Restart gives the same town's morning, and the next town begins with its own.
 - Apart from those three, only a leap that's made changes the score. He moves only by a step to the side asked, or by a leap to where the preview for his facing and aim said.
 

@@ -24,7 +24,7 @@ pub type Command =
 pub type Notice = advice | nothing | sold(Color) | refused(Refusal) | nothing_to_undo
 
 // What undo goes back to.
-data Snapshot { round: Round, today: Day, facing: Side, aim: Aim }
+data Snapshot { round: Round, today: Day, facing: Side, aim: Aim, picked: Color }
 
 pub type App {
   pub readonly round: Round,
@@ -49,7 +49,7 @@ pub fn App.new(round: Round) -> App {
 }
 
 fn App.snapshot(self) -> Snapshot {
-  Snapshot { round: @round, today: @today, facing: @facing, aim: @aim }
+  Snapshot { round: @round, today: @today, facing: @facing, aim: @aim, picked: @picked }
 }
 
 spec fn App.is_back_at(self, earlier: Snapshot) -> Bool {
@@ -57,6 +57,7 @@ spec fn App.is_back_at(self, earlier: Snapshot) -> Bool {
     and @today == earlier.today
     and @facing == earlier.facing
     and @aim == earlier.aim
+    and @picked == earlier.picked
 }
 
 spec fn App.differs_from(self, other: App) -> Bool {
@@ -176,7 +177,8 @@ fn App.undo(edit self) {
     return
   }
 
-  (@round, @today, @facing, @aim) = (earlier.round, earlier.today, earlier.facing, earlier.aim)
+  (@round, @today) = (earlier.round, earlier.today)
+  (@facing, @aim, @picked) = (earlier.facing, earlier.aim, earlier.picked)
   @is_mid_walk = false
 }
 
