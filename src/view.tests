@@ -456,3 +456,16 @@ test "undoing a restart or a change of town gives back the color that was picked
   _ = player.press(right.repeat(4) + "4" + each("r", "n") + "z")
   expect player.press("t").contains("Tied here: red.")
 }
+
+test "the first leap of the day is played for its full time" {
+  var player = Player(), elapsed = 0ms
+  _ = player.press(right.repeat(12))
+  ticks = player.state.preview().end().tick
+  _ = player.press(" ")
+  while player.state.animation is not none {
+    elapsed += player.session.next_timeout() else panic("nothing is moving")
+    _ = player.next_picture()
+  }
+
+  expect elapsed >= 25ms * ticks
+}
