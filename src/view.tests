@@ -469,3 +469,16 @@ test "the first leap of the day is played for its full time" {
 
   expect elapsed >= 25ms * ticks
 }
+
+test "every picture of a leap or an escaping balloon is shown for its own time" {
+  round = each(Round.all)
+  var guide = Player(round), player = Player(round)
+  guide.follow_route()
+  for keys in ["x", "z"].map(key => "{key}") + guide.typed {
+    _ = player.press(keys)
+    while player.state.animation is some(playing) {
+      expect player.session.next_timeout() == max(playing.pause(), 1ms)  // No timer is shorter.
+      _ = player.next_picture()
+    }
+  }
+}
