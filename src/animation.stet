@@ -18,6 +18,14 @@ pub fn Animation.advanced(self) -> Animation? {
   }
 }
 
+// Tells this picture from the others of its animation.
+pub fn Animation.picture_name(self) -> Text {
+  match self {
+    :leaping(_, step) => "step {step}"
+    :escaping(_, row) => "row {row}"
+  }
+}
+
 // How long this picture is shown.
 pub fn Animation.pause(self) -> Duration {
   match self {

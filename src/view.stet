@@ -47,7 +47,9 @@ pub fn show(edit state: App) {
       if ui.is_pressed(key) { state.obey(command) }
     }
 
-    if state.animation is some(playing) and ui.every("animation", playing.pause()) {
+    // Each picture has its own timer, since a longer period wouldn't delay a running one's next
+    // beat.
+    if state.animation is some(playing) and ui.every(playing.picture_name(), playing.pause()) {
       state.animate()
     }
 
