@@ -1,3 +1,4 @@
+import colors { ColorSupport }
 import ./day { Day }
 import ./flight { Aim }
 import ./pictures
@@ -248,4 +249,26 @@ test "each balloon looks like the color that it's called" {
     :blue => (false, false, true)
     :red => (true, false, false)
   }
+}
+
+// The marks that a terminal with these colors would draw in the color of their own background.
+fn invisible_marks(scene: Scene, palette: ColorSupport) -> Text {
+  var terminal = tui.Pane.new(80, 24, 0), marks = ""
+  for runs in painted(scene).runs() { _ = terminal.push("{tui.format_runs(runs, palette)}\r\n") }
+
+  for runs in terminal.frame(0).runs() {
+    for run in runs.filter(run => run.style.color == run.style.background) {
+      for mark in run.text.chars {
+        if mark != ' ' and not marks.contains("{mark}") { marks.push_char(mark) }
+      }
+    }
+  }
+
+  marks
+}
+
+test "the wind is seen on a terminal with 16 colors" {
+  today = Round.windy_quays.morning()
+  scene = Scene { town: today.town, seller: today.spot, stock: today.stock }
+  expect not invisible_marks(scene, :ansi16).contains("‹")
 }
