@@ -272,3 +272,18 @@ test "the wind is seen on a terminal with 16 colors" {
   scene = Scene { town: today.town, seller: today.spot, stock: today.stock }
   expect not invisible_marks(scene, :ansi16).contains("‹")
 }
+
+test "no mark vanishes into its background, at any time of day or with any number of colors" {
+  (today, palette) = (each(Round.all).morning(), each(ColorSupport.ansi16, :ansi256, :true_color))
+  var stock = copy today.stock
+  for child in today.town.children[..each(0..=today.town.children.size)] {
+    expect stock.hand_over(child.wants, :sold(child.spot))
+  }
+
+  places = standing_places(today.town)
+  for index in 0..places.size by 8 {
+    preview = flight.plan(today.town, places[index], stock, :right, :long)
+    scene = Scene { town: today.town, seller: places[index], stock, preview }
+    expect invisible_marks(scene, palette) == ""
+  }
+}
