@@ -72,6 +72,7 @@ The proofs cover the calls that return, and don't show that nothing panics. The 
 - Each town's morning, and the order of the towns. That includes reading the maps, and that every cell that looks like footing counts as it.
 - That the screen warns of just the balloons that a leap bursts.
 - That each town's map fits the picture, that the balloons look like their colors, and the warning that he's short of a color.
+- That no mark has the color of its own background, on a terminal with 16 colors or more.
 - The screen, the animations and the keys. From every standing place in the three towns, tests look for his head and feet, the ▼ or the !, the children, and each balloon in its color and close to whoever has it. They try a sample of the places that the balloons could be in.
 
 ## The code

@@ -74,16 +74,16 @@ fn Scene.look(self, cell: Cell, spot: Spot) -> (Str, Rgb, Rgb) {
     :air => (" ", behind, behind)
     :window => (if spot.column % 2 == 0 { "▕" } else { "▏" }, behind, blend(behind, ink, 1, 2))
     :wall =>
-      (if (spot.column + spot.row * 2) % 4 == 0 { "┴" } else { "─" }, (66, 60, 58), (98, 92, 86))
+      (if (spot.column + spot.row * 2) % 4 == 0 { "┴" } else { "─" }, (48, 44, 42), (98, 92, 86))
     :ledge => ("▀", (214, 200, 172), behind)
-    :roof => ("▴", (120, 56, 40), (168, 84, 56))
+    :roof => ("▴", (210, 112, 80), (168, 84, 56))
     :water =>
       (if (spot.column + spot.row * 2) % 3 == 0 { "≈" } else { "~" }, (70, 130, 170), (18, 52, 92))
     :thorn => ("✶", chalk, behind)
     :wind(side) => {
       is_gust = (spot.column + spot.row * 2) % 4 == 0
       mark = if not is_gust { " " } else if side is :left { "‹" } else { "›" }
-      (mark, blend(behind, chalk, 2, 5), blend(behind, chalk, 1, 20))
+      (mark, blend(behind, chalk, 3, 4), blend(behind, chalk, 1, 20))
     }
   }
 }
