@@ -54,6 +54,7 @@ These hold for every command that the player gives.
 - Undo brings back the town, the day and its score, his facing, his aim and the picked color, as they were before the last change. A run of steps counts as one change, and never takes in a leap or a balloon's move. No earlier change is forgotten, even by a restart.
 - Restart gives the same town's morning, and the next town begins with its own.
 - Apart from those three, only a leap that's made changes the score. He moves only by a step to the side asked, or by a leap to where the preview for his facing and aim said.
+- Until the day is done, selling moves a balloon of the color that the child beside him wants, and tying, untying and letting go move one of the picked color, whenever that's possible. Walking, aiming and picking never move a balloon.
 
 These hold for the layout of every picture. Drawing the marks and the top line on the screen is only tested.
 

@@ -3,7 +3,7 @@ import ./animation { Animation }
 import ./day { Day, Refusal }
 import ./flight { Aim, Flight }
 import ./rounds { Round }
-import ./stock { Balloon, Color, follows }
+import ./stock { Balloon, Color, Place, follows, one_moved }
 import ./town { Side, is_next_to }
 
 pub type Command =
@@ -73,6 +73,17 @@ spec fn App.remembers_its_walk(self) -> Bool {
       and start.today.leaps == @today.leaps)
 }
 
+// The color that a command asks him to move, from where and to where, if he's in reach of those.
+spec fn App.balloon_asked_for(self, command: Command) -> (Color, Place, Place)? {
+  match command {
+    :sell if @today.customer() is some(child) => (child.wants, :held, :sold(child.spot))
+    :tie if @today.railing() is some(railing) => (@picked, :held, :tied(railing))
+    :untie if @today.railing() is some(railing) => (@picked, :tied(railing), :held)
+    :let_go => (@picked, :held, :let_go(@today.spot))
+    else => none
+  }
+}
+
 pub fn App.preview(self) -> Flight { @today.preview(@facing, @aim) }
 
 pub fn App.animate(edit self) {
@@ -116,6 +127,17 @@ pub fn App.obey(edit self, command: Command) {
     @round == old @round
       and follows(old @today.stock.balloons, @today.stock.balloons)
       and @today.leaps == old @today.leaps + if is_leap_made { 1 } else { 0 }
+  }
+
+  // He moves the one balloon that was asked for, if it's there. Walking and aiming cost him none.
+  claim if command is not :leap | :undo | :restart | :next_round {
+    if not (old @today).is_done()
+        and (old self).balloon_asked_for(command) is some((color, from, to))
+        and (old @today.stock).has(color, from) {
+      one_moved(old @today.stock.balloons, @today.stock.balloons, color, from, to)
+    } else {
+      @today.stock == old @today.stock
+    }
   }
 
   // He moves only by a step to the side asked, or by a leap to the place that was shown.
