@@ -35,6 +35,7 @@ These hold for every action within a day, in any town. Undo, restart and a chang
 - A leap is made exactly when its preview has a landing place. It ends there, with the balloons that the preview gave, and only bursts can change those. He always ends up on stone, a ledge or a roof, and never in a wall or in water.
 - A refused leap really would end as its preview says: on footing that's out of sight, rising through the open sky, in water, on stone where he can't stand, or in the air with no stone underfoot.
 - A step takes him one column to the side asked, and at most one stair up or down. It's made exactly when there's footing there, unless that's out of the picture, or is down a stair while he doesn't sink.
+- Any stone, ledge or roof is footing, if he fits on it and his feet aren't in a ledge, a roof, water or a thorn.
 - Wherever he walks or lands, his head and feet are inside the town's map.
 - The sum is 1, 2, 3 or 4 for each balloon in his hand, less 15 for himself and 1 for each balloon that he has sold.
 - A leap goes one cell at a time, and never into a wall. He moves down only while his weight is more than his lift. He moves up only if he jumped or set off lighter than air.
@@ -46,6 +47,7 @@ These hold for every action within a day, in any town. Undo, restart and a chang
 - A child buys one balloon at most, of the color that they want, from beside them. The sale adds one coin and takes away that balloon's lift.
 - A tied balloon stays on its railing until he unties it from beside it.
 - He can let a balloon go exactly when he holds that color. Selling, tying, untying and letting go each move one balloon, and leave him where he is.
+- He's found to be short exactly when, of some color, fewer are held or tied than waiting children want.
 - The score starts at 0, and goes up by one for each leap that's made. Nothing else in a day changes it.
 - The day is done exactly when he's home and every child has a balloon.
 
@@ -70,9 +72,9 @@ The proofs cover the calls that return, and don't show that nothing panics. The 
 - That each town can be won in its par, by playing it with keys. Nothing shows that par can't be beaten.
 - Exactly how high, far and fast he goes within those limits, which aims are jumps, the wind's strength, and the words for a refusal.
 - That a seller who sinks is never stuck in the air, from any standing place in the three towns.
-- Each town's morning, and the order of the towns. That includes reading the maps, and that every cell that looks like footing counts as it.
+- Each town's morning, and the order of the towns. That includes reading the maps.
 - That the screen warns of just the balloons that a leap bursts.
-- That each town's map fits the picture, that the balloons look like their colors, and the warning that he's short of a color.
+- That each town's map fits the picture, that the balloons look like their colors, and that the screen tells him when he's short of a color.
 - That no mark has the color of its own background, on a terminal with 16 colors or more.
 - The screen, the animations and the keys. From every standing place in the three towns, tests look for his head and feet, the ▼ or the !, the children, and each balloon in its color and close to whoever has it. They try a sample of the places that the balloons could be in.
 

@@ -209,12 +209,31 @@ pub fn Day.let_go(edit self, color: Color) {
   if not @stock.hand_over(color, :let_go(@spot)) { fail Refusal.not_holding(color) }
 }
 
+spec fn Day.is_empty_handed(self, child: Child) -> Bool {
+  every balloon in @stock.balloons { balloon.place != :sold(child.spot) }
+}
+
+// The balloons of this color that aren't sold or lost won't go around.
+spec fn Day.is_short_of(self, color: Color) -> Bool {
+  @stock.balloons.count(
+    balloon => balloon.color == color and balloon.place is not :sold(_) | :let_go(_) | :burst(_)
+  ) < @town.children.filter(child => @is_empty_handed(child)).count(child => child.wants == color)
+}
+
 pub fn Day.waiting(self) -> List<Child> {
+  claim result == @town.children.filter(child => @is_empty_handed(child))
+
   @town.children.filter(child => not @stock.has_served(child.spot))
 }
 
 // A color of which he has lost too many to serve everyone who wants it.
 pub fn Day.shortage(self) -> Color? {
+  claim if result is some(color) {
+    @is_short_of(color)
+  } else {
+    every color: Color { not @is_short_of(color) }
+  }
+
   Color.all.first_where(color => {
     unsold =
       @stock.balloons.count(balloon => balloon.color == color and balloon.place is :held | :tied(_))

@@ -136,6 +136,14 @@ pub fn Town.can_stand(self, spot: Spot) -> Bool {
       and @tile(spot.column, spot.row + 1) is not :air | :window | :wind(_) | :water | :thorn
   }
 
+  // Any stone, ledge or roof is footing, if he fits on it and his feet are clear.
+  claim if @fits_seller(spot.column, spot.row)
+      and @tile(spot.column, spot.row) is not :ledge | :roof | :water | :thorn
+      and (@is_stone(spot.column, spot.row + 1)
+        or @tile(spot.column, spot.row + 1) is :ledge | :roof) {
+    result
+  }
+
   @has_room(spot)
     and @tile(spot.column, spot.row) is :air | :window | :wind(_)
     and @tile(spot.column, spot.row + 1) is :wall | :ledge | :roof
