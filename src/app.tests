@@ -1,4 +1,5 @@
 // Plays at random in the real towns.
+import ./town { Town }
 import ./words
 
 type Presses = Int where 1 <= it <= 20
@@ -73,4 +74,10 @@ test "every remark fits on its line" (round: Round, play: Play) {
       state.obey(command)
     }
   }
+}
+
+test "a day that's done in fewer leaps than par is praised for it" {
+  var state = App { round: :market_street, today: Day.new(Town.from_map("\nHr\n##"), [:red]) }
+  state.obey(:sell)
+  expect state.today.is_done() and words.farewell(state).ends_with("in 0 leaps. That beats par!")
 }

@@ -1,5 +1,8 @@
+import extra/tui { Frame }
 import ./flight
+import ./pictures
 import ./routes
+import ./scene { Scene }
 import ./spot { Spot }
 import ./stock { Color, Stock }
 import ./town { Side }
@@ -63,5 +66,38 @@ test "a seller who sinks is never stuck in the air, wherever he leaps from" {
         expect flight.plan(town, spot, heavy, side, aim).ending != :stranded
       }
     }
+  }
+}
+
+// The characters that a mark on a map may be drawn as, if it's more than scenery.
+table drawn_as(mark: Char) -> Str? {
+  '#'                      => "─┴"
+  '='                      => "▀"
+  '^'                      => "▴"
+  '~'                      => "~≈"
+  '*'                      => "✶"
+  'T'                      => "╥"
+  'H'                      => "∏"
+  'y' or 'g' or 'b' or 'r' => "☺"
+  else                     => none
+}
+
+test "the picture shows all that's on the map, and which way the wind blows" {
+  round = each(Round.all)
+  town = round.morning().town
+  var frame = Frame.new((town.columns, town.cells.size))
+  Scene { town, seller: Spot { column: 0, row: -1 }, stock: Stock.new([]) }.paint(edit frame)
+  shown = frame.text().lines().map(line => line.char_list())
+
+  for row, line in map_of(round).lines() {
+    expect (shown[row].has('‹'), shown[row].has('›')) == (line.has('<'), line.has('>'))
+    for column, mark in line.char_list() {
+      if drawn_as(mark) is some(choices) { expect choices.char_list().has(shown[row][column]) }
+    }
+  }
+
+  expect shown[town.home.row - 1][town.home.column] == '⌂'
+  for child in town.children {
+    expect pictures.balloons_in(frame, '☺', child.wants).has(child.spot)
   }
 }

@@ -287,3 +287,10 @@ test "no mark vanishes into its background, at any time of day or with any numbe
     expect invisible_marks(scene, palette) == ""
   }
 }
+
+test "dots show the path of a leap, and leave a ledge as it is" {
+  var scene = courtyard_scene()
+  (scene.seller, scene.stock) = (scene.town.children[0].spot, Stock.new([]))
+  scene.preview = flight.plan(scene.town, scene.seller, scene.stock, :right, :drop)
+  expect [5, 6, 7, 8, 9].map(row => mark_at(scene, 3, row)) == ['Λ', '▀', '·', '·', '▼']
+}

@@ -482,3 +482,32 @@ test "every picture of a leap or an escaping balloon is shown for its own time" 
     }
   }
 }
+
+test "the aim line shows which way he faces, and marks just his aim" {
+  (key, arrow) = each((left, "←"), (right, "→"))
+  (presses, name) = each((0, "drop"), (1, "glide"), (2, "long"), (3, "high"), (4, "up"))
+  var player = Player()
+  expect player.press(key + down.repeat(4) + up.repeat(presses)).contains("Aim {arrow}")
+
+  marked = player.render().runs()[town_rows + 2].filter(run => run.style.reverse)
+  expect marked.map(run => run.text.trim()) == [name]
+}
+
+test "a drop into the water is refused, with the reason" {
+  var player = Player()
+  _ = player.press("4x" + right.repeat(35))  // He's heavy, and on the bridge.
+  expect player.press(down + down + " ").contains("He'd fall in the water. He stays put")
+}
+
+test "he's sent home once everyone is served, and not before" {
+  var guide = Player(), player = Player(), reminders = 0
+  guide.follow_route()
+  for keys in guide.typed {
+    if player.press(keys).contains("Now get him home to ⌂.") {
+      expect player.state.today.waiting().is_empty()
+      reminders += 1
+    }
+  }
+
+  expect reminders > 0
+}
