@@ -2,6 +2,8 @@
 
 ## Open questions
 - Should a thorn that he touches twice in one leap, going up and coming down, burst a second balloon? The help says that a thorn bursts a balloon, so it bursts only one.
+- Should he be told when the day can no longer be won? In the Windy Quays, selling to the nearest child first (↑, Space, Enter) leaves no winning route, though he still rises. Nothing says so, since planning the route is the puzzle. The town's advice could hint at it, or a table of dead ends could give a warning.
+- Should the picture tell balloons apart without color? With NO_COLOR they all look alike there, and only the children's numbers and the lines below say which is which. Each could be drawn as its number.
 
 ## Rules that must always hold
 1. **No balloon vanishes.** Each one is in my hand, tied to a railing, sold to a child or lost where I can see it, and no new one appears.
@@ -28,7 +30,7 @@
 - A balloon whose usual cell is taken or off the screen is drawn in the free cell nearest to its bunch's knot, or to that usual cell if it has no bunch. That can be in front of scenery. When two share a usual cell, a sold one comes first, then a held, a tied and a lost one.
 - While he's above the picture in mid-leap, his balloons follow him along its top edge.
 - He's told when he has lost a balloon that a child needs. He isn't told when he has grown too heavy to reach someone.
-- Undo has no limit. It takes back a run of steps at once, and also takes back a restart or a change of town.
+- Undo has no limit. It takes back a run of steps at once, and also takes back a restart or a change of town. Turning, aiming and picking a color aren't undone by themselves, and nor is a restart of a day that's still as it began.
 - Any town can be chosen at any time, and nothing is saved between runs.
-- A key that's pressed during a leap skips the rest of its animation, and acts where he lands.
+- A command that's given during a leap skips the rest of its animation, and acts where he lands.
 - In a window under 80 by 24 the game waits, since a landing place could be off the screen.

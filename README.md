@@ -69,7 +69,7 @@ These hold for the layout of every picture. Drawing the marks and the top line o
 The proofs cover the calls that return, and don't show that nothing panics. The game panics, and doesn't carry on, if a town's map is malformed or its home is out of sight, or if the picture has no free cell left for a mark. The tests meet none of those in the three towns.
 
 ## What's only tested
-- That each town can be won in its par, by playing it with keys. Nothing shows that par can't be beaten.
+- That each town can be won in its par, by playing it with keys. A search of every route, which was run once and isn't among the tests, found none shorter.
 - Exactly how high, far and fast he goes within those limits, which aims are jumps, the wind's strength, and the words for a refusal.
 - That a seller who sinks is never stuck in the air, from any standing place in the three towns.
 - Each town's morning, and the order of the towns. That includes reading the maps.
