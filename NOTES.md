@@ -1,9 +1,7 @@
 # Notes
 
 ## Open questions
-- Should a thorn that he touches twice in one leap, going up and coming down, burst a second balloon? The help says that a thorn bursts a balloon, so it bursts only one.
-- Should he be told when the day can no longer be won? In the Windy Quays, selling to the nearest child first (↑, Space, Enter) leaves no winning route, though he still rises. Nothing says so, since planning the route is the puzzle. The town's advice could hint at it, or a table of dead ends could give a warning.
-- Should the picture tell balloons apart without color? With NO_COLOR they all look alike there, and only the children's numbers and the lines below say which is which. Each could be drawn as its number.
+None.
 
 ## Rules that must always hold
 1. **No balloon vanishes.** Each one is in my hand, tied to a railing, sold to a child or lost where I can see it, and no new one appears.
@@ -13,9 +11,11 @@
 5. **What I tie up waits for me.** It stays on that railing until I come back for it.
 6. **The day ends at home, with everyone served,** and every town has a route that does it.
 7. **Wherever he stands, I can see him,** head and feet, and I can see where his leap will land before I make it.
-8. **I can count every balloon in the picture** when nothing is moving, and they agree with the top line. Each has a mark of its own, in its own color, and none covers the seller, the ▼, the !, a child or a waiting child's number.
+8. **I can count every balloon in the picture** when nothing is moving, and they agree with the top line. Each has a mark of its own, in its own color, and none covers the seller, the ▼, the !, the ◆, a child or a waiting child's number.
 9. **The score is my leaps.** Each leap that I make adds one, even if it ends where it began, and nothing else does.
 10. **Undo gives me back what I had,** score and all, and a restart gives me the same town's morning.
+11. **A hint is true.** Following the hints gets me home in exactly the leaps promised, no route takes fewer, and I'm told that the day is lost only when no route wins it.
+12. **Pressing h costs me only the words "With help."** It doesn't change my day, score, facing, aim or color, or what undo takes back.
 
 ## Other rules
 - A leap that would end in the open sky, in water or stuck in the air is refused, so he can't fall or be hurt.
@@ -29,8 +29,17 @@
 - A balloon that's let go hangs at the top of the sky (○), and a burst one leaves a rag under its thorn (ʃ).
 - A balloon whose usual cell is taken or off the screen is drawn in the free cell nearest to its bunch's knot, or to that usual cell if it has no bunch. That can be in front of scenery. When two share a usual cell, a sold one comes first, then a held, a tied and a lost one.
 - While he's above the picture in mid-leap, his balloons follow him along its top edge.
-- He's told when he has lost a balloon that a child needs. He isn't told when he has grown too heavy to reach someone.
+- He's told when he has lost a balloon that a child needs. He's never warned of a lost day in any other way, unless he asks.
 - Undo has no limit. It takes back a run of steps at once, and also takes back a restart or a change of town. Turning, aiming and picking a color aren't undone by themselves, and nor is a restart of a day that's still as it began.
 - Any town can be chosen at any time, and nothing is saved between runs.
 - A command that's given during a leap skips the rest of its animation, and acts where he lands.
 - In a window under 80 by 24 the game waits, since a landing place could be off the screen.
+- Balloons aren't drawn as numbers, which would look like the children's. Without color, players go by the lines below the picture, and the help says so.
+- h gives a verdict: the fewest leaps that finish the day from here, and those plus the score, or else that it can't be won. It lasts until the next command.
+- h on a winning verdict gives the next move of a best route, which has the fewest leaps, and of those the fewest ties, unties and lettings go. A move is a walk in one direction, an action, or both. The walk's count leaves out the key that only turns him.
+- The move stays while he walks, turns, aims and picks, and its walk is counted afresh to the same cell. It goes when it's carried out or one walk no longer gets him there, and on any leap, balloon's move, undo, restart or change of town.
+- A refusal covers the move until the next command, which may be h. So do "There's nothing to undo." and b's verdict in a day that can be won. The ◆ stays meanwhile.
+- While there's walking left, ◆ marks the walk's end, unless it would cover him, a child, a waiting child's number, the ▼ or the !. Balloons make room for it.
+- In a lost day, b undoes just enough moves to reach a day that can be won, says how many, and gives the verdict. Otherwise it only gives the verdict.
+- Once h or b has been pressed in a day, its farewell ends "With help.", whatever is undone within that day. A restart or a new town begins without it, and undoing back into an earlier day finds it helped or not as it was left. That goes for a restart of a day that's as it began too, though undo doesn't stop at such a restart.
+- h and b act where he lands if they're pressed in a leap, and do nothing once the day is done. Each answers within two seconds.
