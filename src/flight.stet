@@ -33,6 +33,9 @@ pub table Aim | across: Int | upward: Int {
   straight_up | 0           | 750
 }
 
+// The sides that give different leaps. With no speed across, either one stands for both.
+pub fn Aim.sides(self) -> [Side] { if @across == 0 { [:right] } else { [:left, :right] } }
+
 // A cell that he passes through, and his balloons as he leaves it.
 pub data Step { spot: Spot, tick: Int, stock: Stock }
 
@@ -44,6 +47,14 @@ pub type Ending = landed | out_of_sight | blown_away | in_water | wedged | stran
 pub data Flight { path: List<Step>, ending: Ending } where path.size > 0
 
 pub fn Flight.end(self) -> Step { @path[@path.size - 1] }
+
+// Only wind and thorns depend on which balloons and coins make up his buoyancy. A flight that meets
+// neither goes the same way for any stock with that buoyancy, and landings.stet relies on that.
+pub fn Flight.meets_wind_or_thorn(self, town: Town) -> Bool {
+  @path.any(step => {
+    town.tile(step.spot.column, step.spot.row) is :wind(_) or town.thorn_touching(step.spot) is not none
+  })
+}
 
 // Drag takes an eighth of the gap between his upward speed and the one that it's settling at.
 fn next_climb(climb: Int, buoyancy: Int) -> Int {
