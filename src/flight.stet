@@ -34,7 +34,9 @@ pub table Aim | across: Int | upward: Int {
 }
 
 // The sides that give different leaps. With no speed across, either one stands for both.
-pub fn Aim.sides(self) -> [Side] { if @across == 0 { [:right] } else { [:left, :right] } }
+pub fn Aim.sides(self) -> [Side] {
+  if @across == 0 { [:right] } else { [:left, :right] }
+}
 
 // A cell that he passes through, and his balloons as he leaves it.
 pub data Step { spot: Spot, tick: Int, stock: Stock }
@@ -52,7 +54,8 @@ pub fn Flight.end(self) -> Step { @path[@path.size - 1] }
 // neither goes the same way for any stock with that buoyancy, and landings.stet relies on that.
 pub fn Flight.meets_wind_or_thorn(self, town: Town) -> Bool {
   @path.any(step => {
-    town.tile(step.spot.column, step.spot.row) is :wind(_) or town.thorn_touching(step.spot) is not none
+    town.tile(step.spot.column, step.spot.row) is :wind(_)
+      or town.thorn_touching(step.spot) is not none
   })
 }
 

@@ -3,7 +3,8 @@
 import ./spot { Spot }
 import ./town { Side, Town, is_in_sight }
 
-pub data Stair { to: Size, goes_down: Bool }
+// `end` is the spot that the stair takes him to, on terrace `to`.
+pub data Stair { to: Size, end: Spot, goes_down: Bool }
 
 // The children and the railings are positions in the town's lists of them.
 pub data Terrace {
@@ -41,7 +42,7 @@ pub fn Terraces.new(town: Town) -> Terraces {
 fn stairs_from(town: Town, spots: [Spot], numbers: Map<Spot, Size>) -> List<Stair> {
   [(spots[0], Side.left), (spots[spots.size - 1], Side.right)].filter_map(((end, side)) => {
     next = try town.step_from(end, side)
-    Stair { to: try numbers.get(next), goes_down: next.row > end.row }
+    Stair { to: try numbers.get(next), end: next, goes_down: next.row > end.row }
   })
 }
 

@@ -13,8 +13,8 @@ test "level footing is one terrace, with the stairs at its ends" {
   expect [balcony, platform, street].map(terrace => terrace.spots.size) == [3, 3, 6]
   expect terraces.number_at(town.home) == 2
 
-  expect street.stairs == [Stair { to: 1, goes_down: false }]
-  expect platform.stairs == [Stair { to: 2, goes_down: true }]
+  expect street.stairs == [Stair { to: 1, end: Spot { column: 6, row: 2 }, goes_down: false }]
+  expect platform.stairs == [Stair { to: 2, end: Spot { column: 5, row: 3 }, goes_down: true }]
   expect balcony.stairs.is_empty()
 
   expect street.children == [1] and platform.children == [0] and balcony.children.is_empty()
