@@ -2,7 +2,9 @@
 import ./animation { Animation }
 import ./day { Day, Refusal }
 import ./flight { Aim, Flight }
+import ./moves { Move }
 import ./rounds { Round }
+import ./search { Search }
 import ./stock { Balloon, Color, Place, follows, one_moved }
 import ./town { Side, is_next_to }
 
@@ -21,7 +23,14 @@ pub type Command =
   | next_round
 
 // What the last command came to, if there's anything to say about it.
-pub type Notice = advice | nothing | sold(Color) | refused(Refusal) | nothing_to_undo
+pub type Notice =
+  | advice
+  | nothing
+  | sold(Color)
+  | refused(Refusal)
+  | nothing_to_undo
+  | winnable(route: List<Move>)
+  | lost
 
 // What undo goes back to.
 data Snapshot { round: Round, today: Day, facing: Side, aim: Aim, picked: Color }
@@ -188,6 +197,15 @@ fn App.attempt(edit self, command: Command) {
     :restart => @begin(@round)
     :next_round => @begin(@round.next())
   }
+}
+
+// Says whether the day can be won, and in how many leaps.
+pub fn App.hint(edit self) {
+  @animation = none
+  if @today.is_done() or @notice is :lost | :winnable(_) { return }
+
+  var search = Search(@today.town)
+  @notice = if search.best_route(@today) is some(route) { :winnable(route) } else { :lost }
 }
 
 // The past is kept, so that a slip of the finger can be undone.

@@ -12,7 +12,7 @@ const screen_columns = 80
 const screen_rows = 24
 const town_rows = 19
 
-const key_line = "←→ walk  ↑↓ aim  Space leap  Enter sell  1-4 pick  t tie  u untie  ? help"
+const key_line = "←→ walk  ↑↓ aim  Space leap  Enter sell  1-4 pick t tie u untie  h hint  ? help"
 
 const bindings: List<(Key, Command)> = [
   (:left, :go(:left)),
@@ -46,6 +46,8 @@ pub fn show(edit state: App) {
     for (key, command) in bindings {
       if ui.is_pressed(key) { state.obey(command) }
     }
+
+    if ui.is_pressed(:char('h')) { state.hint() }
 
     // Each picture has its own timer, since a longer period wouldn't delay a running one's next
     // beat.

@@ -511,3 +511,62 @@ test "he's sent home once everyone is served, and not before" {
 
   expect reminders > 0
 }
+
+// Returns the remark line after these keys are typed.
+fn Player.hears(edit self, keys: Str) -> Text { @press(keys).lines()[town_rows + 3].trim() }
+
+const lost_day = "The day can't be won from here. Press b to go back to when it could."
+
+// These serve everyone in Market Street at par, and leave him in the cellar.
+const to_the_cellar = [
+  right.repeat(12) + " " + left.repeat(2) + "\r",
+  right.repeat(3) + down + " " + right.repeat(3) + "\r",
+  right.repeat(3) + up + " " + right.repeat(5) + "\r",
+  left.repeat(3) + " " + left.repeat(6) + "\r",
+  right.repeat(37) + "\r",
+].join("")
+
+test "each morning can be won in its par" {
+  var player = Player()
+  expect player.hears("h") == "The day can be won in 4 more leaps, 4 in all."
+  expect player.hears("nh") == "The day can be won in 9 more leaps, 9 in all."
+  expect player.hears("nh") == "The day can be won in 17 more leaps, 17 in all."
+}
+
+test "a hint that's asked for in mid-leap is about where he lands" {
+  var player = Player()
+  expect player.hears(right.repeat(12) + " h") == "The day can be won in 3 more leaps, 4 in all."
+  expect player.state.animation is none
+
+  player = Player()
+  expect player.hears(" h") == "The day can be won in 5 more leaps, 6 in all."
+}
+
+test "the verdict counts down to one leap, and then to none" {
+  var player = Player()
+  (before_last_leap, _) = to_the_cellar.cut_last(' ')
+  expect player.hears("{before_last_leap}h") == "The day can be won in 1 more leap, 4 in all."
+
+  player = Player()
+  expect player.hears("{to_the_cellar}h") == "The day can be won with no more leaps, 4 in all."
+}
+
+test "the verdict lasts until the next command, and opening the help isn't one" {
+  var player = Player()
+  verdict = player.hears("h")
+  expect player.hears("? ") == verdict
+  expect player.hears(each(up, left, "2")) == ""
+}
+
+test "he's told that the day is lost only when he asks" {
+  var player = Player()
+  expect player.hears("n{up} \r") == "The yellow balloon goes, and a coin drops in his pocket."
+  expect player.hears("h") == lost_day
+  expect player.hears("h") == lost_day
+}
+
+test "the key line and the help name h" {
+  var player = Player()
+  expect player.press("").contains("h hint  ? help")
+  expect player.press("?").contains("h  hint")
+}

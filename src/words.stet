@@ -2,6 +2,7 @@
 import ./app { App }
 import ./day { Day, Refusal }
 import ./flight { Aim, Ending, Flight }
+import ./moves
 import ./stock { Stock }
 
 pub const help = """
@@ -19,6 +20,7 @@ pub const help = """
   Space  leap                   u    untie one
   Enter  sell                   x    let one go, for good
 
+  h  hint: can the day still be won?
   z  undo     r  restart     n  next town     q  quit
 
   Press Space to play.
@@ -87,8 +89,20 @@ pub fn remark(state: App) -> Text {
     :refused(refusal) => excuse(refusal)
     :sold(color) => "The {color.name} balloon goes, and a coin drops in his pocket."
     :nothing_to_undo => "There's nothing to undo."
+    :winnable(route) => promise(moves.leaps_in(route), state.today.leaps)
+    :lost => "The day can't be won from here. Press b to go back to when it could."
     :nothing => prompt(state.today)
   }
+}
+
+fn promise(more: Int, so_far: Int) -> Text {
+  leaps = if more == 0 {
+    "with no more leaps"
+  } else {
+    "in {more.with_noun("more leap", "more leaps")}"
+  }
+
+  "The day can be won {leaps}, {so_far + more} in all."
 }
 
 // The most useful thing to know where he's standing.
