@@ -43,6 +43,8 @@ pub type App {
   // The color that he ties, unties or lets go.
   pub readonly picked: Color = :yellow,
   pub readonly notice: Notice = :advice,
+  // The move that a hint has asked for. Any other notice covers it.
+  pub readonly next_move: Move? = none,
   pub readonly animation: Animation? = none,
   pub is_reading_help: Bool = false,
   past: List<Frozen<Snapshot>> = [],
@@ -170,6 +172,7 @@ pub fn App.obey(edit self, command: Command) {
   before = @snapshot()
   @notice = :nothing
   @attempt(command) catch refusal { @notice = :refused(refusal) }
+  if @next_move is some(move) and not @still_wants(move, command) { @next_move = none }
   if command is :undo or (@round == before.round and @today == before.today) { return }
 
   is_step = command is :go(_)
@@ -199,13 +202,30 @@ fn App.attempt(edit self, command: Command) {
   }
 }
 
-// Says whether the day can be won, and in how many leaps.
+// Whether a hinted move outlasts the command that was just given. Walking is free, so a move that
+// began a best route still does, from anywhere that he walks to and can make it from.
+fn App.still_wants(self, move: Move, command: Command) -> Bool {
+  if @notice is :refused(_) | :nothing_to_undo { return true }
+
+  match command {
+    :go(_) => moves.is_ahead(@today, move)
+    :aim_higher | :aim_lower | :pick(_) => true
+    :leap | :sell | :tie | :untie | :let_go | :undo | :restart | :next_round => false
+  }
+}
+
+// Says whether the day can be won, and if he has just been told that it can, what to do next.
 pub fn App.hint(edit self) {
   @animation = none
-  if @today.is_done() or @notice is :lost | :winnable(_) { return }
+  if @today.is_done() or @notice is :lost { return }
 
-  var search = Search(@today.town)
-  @notice = if search.best_route(@today) is some(route) { :winnable(route) } else { :lost }
+  if @notice is :winnable(route) { @next_move = moves.first_move(@today, route) }
+  if @next_move is not none {
+    @notice = :nothing
+  } else {
+    var search = Search(@today.town)
+    @notice = if search.best_route(@today) is some(route) { :winnable(route) } else { :lost }
+  }
 }
 
 // The past is kept, so that a slip of the finger can be undone.
@@ -223,7 +243,7 @@ fn App.undo(edit self) {
 }
 
 // Undoing a change gives back the whole App, so a field that's added later can't be forgotten.
-// Only the remark, the animation, the help and the run of steps don't come back.
+// Only the remark, the hinted move, the animation, the help and the run of steps don't come back.
 pub fn undo_gives_everything_back(before: App, command: Command) -> Bool {
   claim result
 
@@ -235,6 +255,7 @@ pub fn undo_gives_everything_back(before: App, command: Command) -> Bool {
   after == App {
     ..before,
     notice: after.notice,
+    next_move: none,
     animation: none,
     is_reading_help: after.is_reading_help,
     is_mid_walk: false,

@@ -81,3 +81,30 @@ test "a day that's done in fewer leaps than par is praised for it" {
   state.obey(:sell)
   expect state.today.is_done() and words.farewell(state).ends_with("in 0 leaps. That beats par!")
 }
+
+fn app_in(map: Str, colors: [Color]) -> App {
+  App { round: :market_street, today: Day.new(Town.from_map(map) catch e { panic("{e}") }, colors) }
+}
+
+fn App.hear_next_move(edit self) -> Text {
+  @hint()
+  @hint()
+  words.remark(self)
+}
+
+test "a walk to where he has to turn back is a move of its own, and goes when he's there" {
+  var state = app_in("\n\ng\n===\nH  ##\n#####", [:green])
+  expect state.hear_next_move() == "Walk 3 right."
+  for _ in 0..3 { state.obey(:go(:right)) }
+  expect state.next_move is none
+  expect state.hear_next_move() == "Walk 2 left, then sell."
+}
+
+test "the move goes when he takes a stair that doesn't lead back to it" {
+  var state = app_in("\n\n\n   ==\nr  H ##\n#######", [:red])
+  expect state.hear_next_move() == "Walk 2 left, then sell."
+  state.obey(:go(:right))
+  expect words.remark(state) == "Walk 3 left, then sell."
+  state.obey(:go(:right))
+  expect state.today.spot.row == 3 and state.next_move is none
+}

@@ -31,6 +31,12 @@ pub fn after_move(today: Day, move: Move) -> Day? {
   later
 }
 
+// Whether he can still make this move from where he stands, and hasn't made it yet.
+pub fn is_ahead(today: Day, move: Move) -> Bool {
+  is_made = today.is_done() or (move.action is none and move.to == today.spot)
+  not is_made and after_walk(today, move.to) is not none
+}
+
 fn act(edit today: Day, action: Action) {
   match action {
     :sell => _ = today.sell()

@@ -570,3 +570,100 @@ test "the key line and the help name h" {
   expect player.press("").contains("h hint  ? help")
   expect player.press("?").contains("h  hint")
 }
+
+// Does what a hint says, going only by its words.
+fn Player.do_as_told(edit self, hint: Str) {
+  for part in hint.lower_ascii().trim_suffix(".").split_text(", then ") {
+    match part.replace(",", "").words().list() {
+      ["walk", steps, side] => {
+        @face(Side.from_name(side) else panic("it isn't a side"))
+        key = if side == "left" { left } else { right }
+        _ = @press(key.repeat(steps.to_int() else panic("it isn't a number")))
+      }
+      ["leap", side, "aim", aim] => {
+        @face(Side.from_name(side) else panic("it isn't a side"))
+        @leap_with(aim)
+      }
+      ["leap", "aim", aim] => @leap_with(aim)
+      ["sell"] => _ = @press("\r")
+      ["tie", color] => _ = @press("{key_for(color)}t")
+      ["untie", color] => _ = @press("{key_for(color)}u")
+      ["let", color, "go"] => _ = @press("{key_for(color)}x")
+      else => panic("that isn't a move: {hint}")
+    }
+
+    expect @state.notice is not :refused(_)
+  }
+}
+
+fn Player.leap_with(edit self, aim: Str) {
+  presses = ["drop", "glide", "long", "high", "up"].find(aim) else panic("it isn't an aim")
+  _ = @press(down.repeat(4) + up.repeat(presses) + " ")
+}
+
+fn key_for(color: Str) -> Int { (Color.from_name(color) else panic("it isn't a color")).lift }
+
+test "a player who only makes the next move gets home at par, as he's promised all the way" {
+  set_time_limit(240s)  // Each of some thirty moves takes a search.
+  round = each(Round.all)
+  var player = Player(round)
+  while not player.state.today.is_done() {
+    expect player.hears("h").ends_with(", {round.par} in all.")
+    player.do_as_told(player.hears("h"))
+    expect player.state.next_move is none
+  }
+
+  expect player.watch().contains("in {round.par} leaps. That's par!")
+}
+
+test "the walk home is counted afresh at each step, and the spare greens are kept" {
+  var player = Player()
+  expect player.hears("{to_the_cellar}hh") == "Walk 73 left."
+  expect player.hears(left) == "Walk 73 left."
+  expect player.hears(left) == "Walk 72 left."
+  expect player.hears("h") == "Walk 72 left."
+  expect player.hears("{up}{down}3") == "Walk 72 left."
+  expect player.hears(right.repeat(2)) == "Walk 73 left."
+  expect player.hears(left.repeat(74)).starts_with("Press n for the next town")
+}
+
+// He has landed by the first child, who's the next to be served.
+const to_the_first_child = right.repeat(12) + " " + left
+
+test "the move stays when he walks past its end, and goes when it's carried out" {
+  var player = Player()
+  expect player.hears("{to_the_first_child}hh") == "Sell."
+  expect player.hears(left) == "Walk 1 right, then sell."
+  expect player.hears(right + right) == "Sell."
+  _ = player.press("\r")
+  expect not player.hears(up).contains("ell")
+}
+
+test "the move goes on a leap, a balloon's move, undo, restart or a change of town" {
+  var player = Player(:windy_quays)
+  _ = player.press("{right.repeat(4)}4thh")
+  expect player.state.next_move is not none
+  _ = player.press(each("{down} ", "t", "u", "x", "z", "r", "n"))
+  expect player.state.notice is not :refused(_) and player.state.next_move is none
+}
+
+test "a refusal covers the move until the next command" {
+  var player = Player()
+  move = player.hears("{right.repeat(8)}hh")
+  (keys, refusal) =
+    each(("\r", "No child"), ("t", "There's no railing"), ("{up}{up} ", "He'd float"))
+  expect player.hears(keys).starts_with(refusal)
+  expect player.hears(each("h", "2", down)) == move
+}
+
+test "an undo with nothing to take back only covers the move" {
+  var player = Player()
+  move = player.hears("hh")
+  expect player.hears("z") == "There's nothing to undo." and player.hears(up) == move
+}
+
+test "asking for hints doesn't break a run of steps" {
+  var player = Player()
+  _ = player.press("{right.repeat(3)}hh{right.repeat(3)}z")
+  expect player.state.today == Round.market_street.morning()
+}

@@ -2,7 +2,8 @@
 import ./app { App }
 import ./day { Day, Refusal }
 import ./flight { Aim, Ending, Flight }
-import ./moves
+import ./moves { Action, Move }
+import ./spot { Spot }
 import ./stock { Stock }
 
 pub const help = """
@@ -20,7 +21,7 @@ pub const help = """
   Space  leap                   u    untie one
   Enter  sell                   x    let one go, for good
 
-  h  hint: can the day still be won?
+  h  hint: can the day still be won? Again for the next move
   z  undo     r  restart     n  next town     q  quit
 
   Press Space to play.
@@ -91,6 +92,7 @@ pub fn remark(state: App) -> Text {
     :nothing_to_undo => "There's nothing to undo."
     :winnable(route) => promise(moves.leaps_in(route), state.today.leaps)
     :lost => "The day can't be won from here. Press b to go back to when it could."
+    :nothing if state.next_move is some(move) => directions(move, state.today.spot)
     :nothing => prompt(state.today)
   }
 }
@@ -103,6 +105,26 @@ fn promise(more: Int, so_far: Int) -> Text {
   }
 
   "The day can be won {leaps}, {so_far + more} in all."
+}
+
+// Each step takes him one column, whether or not it's on a stair.
+fn directions(move: Move, from: Spot) -> Text {
+  across = move.to.column - from.column
+  walk = "Walk {across.abs()} {if across < 0 { "left" } else { "right" }}"
+  action = move.action else return "{walk}."
+  deed = action_name(action)
+  if across == 0 { "{deed[..1].upper_ascii()}{deed[1..]}." } else { "{walk}, then {deed}." }
+}
+
+fn action_name(action: Action) -> Text {
+  match action {
+    :sell => "sell"
+    :tie(color) => "tie {color.name}"
+    :untie(color) => "untie {color.name}"
+    :let_go(color) => "let {color.name} go"
+    :leap(_, aim) if aim.across == 0 => "leap, aim {aim_name(aim)}"
+    :leap(side, aim) => "leap {side.name}, aim {aim_name(aim)}"
+  }
 }
 
 // The most useful thing to know where he's standing.
