@@ -15,13 +15,16 @@ pub data Scene {
   preview: Flight? = none,
   // A balloon that was just let go, and the row that it has risen to.
   escaping: (Balloon, Int)? = none,
+  // Where a hint has told him to walk to.
+  walk_end: Spot? = none,
 }
 
 // A balloon's character, and the cell that it's drawn in.
 data Mark { balloon: Balloon, shape: Char, spot: Spot }
 
-// Where the marks go that have to find room. `leap_end` is the cell of the ▼ or the !.
-data Layout { leap_end: Spot?, balloons: List<Mark> }
+// Where the marks go that have to find room. `leap_end` is the cell of the ▼ or the !, and
+// `walk_end` is that of the ◆.
+data Layout { leap_end: Spot?, walk_end: Spot?, balloons: List<Mark> }
 
 type Rgb = (Int, Int, Int)
 
@@ -130,9 +133,7 @@ spec fn Scene.would_hide_someone(self, spot: Spot) -> Bool {
 
 // The cells of the seller, the children, and the numbers of those who are waiting.
 fn Scene.people(self) -> List<Spot> {
-  claim every spot: Spot {
-    if @would_hide_someone(spot) { result.has(spot) }
-  }
+  claim every spot: Spot { result.has(spot) == @would_hide_someone(spot) }
 
   var spots: List<Spot> = [@seller, above(@seller, 1)]
   for child in @town.children {
@@ -143,7 +144,8 @@ fn Scene.people(self) -> List<Spot> {
   spots
 }
 
-// The ▼ is in front of the people, the ! goes around them, and the balloons go around them all.
+// The ▼ is in front of the people, and the ! goes around them. The ◆ is left out if any of those
+// has its cell, and the balloons go around them all.
 fn Scene.lay_out(self) -> Layout {
   claim if @preview is some(leap) {
     result.leap_end is some(spot)
@@ -154,12 +156,20 @@ fn Scene.lay_out(self) -> Layout {
       }
   }
 
+  claim result.walk_end
+    == if @walk_end is some(spot) and not @would_hide_someone(spot) and result.leap_end != spot {
+      @walk_end
+    } else {
+      none
+    }
+
   // There's one mark for each balloon, and it has a cell of its own that hides nothing.
   claim is_permutation(result.balloons.map(mark => mark.balloon), @stock.balloons)
   claim every i, mark in result.balloons {
     @is_in_picture(mark.spot)
       and not @would_hide_someone(mark.spot)
       and result.leap_end != mark.spot
+      and result.walk_end != mark.spot
       and every j in 0..i { result.balloons[j].spot != mark.spot }
   }
 
@@ -175,7 +185,13 @@ fn Scene.lay_out(self) -> Layout {
     leap_end = spot
   }
 
-  Layout { leap_end, balloons: @place_balloons(keep_clear) }
+  var walk_end: Spot? = none
+  if @walk_end is some(spot) and not keep_clear.has(spot) {
+    keep_clear.push(spot)
+    walk_end = spot
+  }
+
+  Layout { leap_end, walk_end, balloons: @place_balloons(keep_clear) }
 }
 
 pub fn Scene.paint(self, edit frame: Frame) {
@@ -191,6 +207,7 @@ pub fn Scene.paint(self, edit frame: Frame) {
     @paint_ending(edit frame, leap, spot)
   }
 
+  if marks.walk_end is some(spot) { put_badge(edit frame, spot, "◆", chalk) }
   for mark in marks.balloons {
     @put(edit frame, mark.spot, "{mark.shape}", balloon_rgb(mark.balloon.color))
   }

@@ -283,7 +283,8 @@ test "no mark vanishes into its background, at any time of day or with any numbe
   places = standing_places(today.town)
   for index in 0..places.size by 8 {
     preview = flight.plan(today.town, places[index], stock, :right, :long)
-    scene = Scene { town: today.town, seller: places[index], stock, preview }
+    walk_end = places[places.size - 1 - index]
+    scene = Scene { town: today.town, seller: places[index], stock, preview, walk_end }
     expect invisible_marks(scene, palette) == ""
   }
 }
@@ -293,4 +294,30 @@ test "dots show the path of a leap, and leave a ledge as it is" {
   (scene.seller, scene.stock) = (scene.town.children[0].spot, Stock.new([]))
   scene.preview = flight.plan(scene.town, scene.seller, scene.stock, :right, :drop)
   expect [5, 6, 7, 8, 9].map(row => mark_at(scene, 3, row)) == ['Λ', '▀', '·', '·', '▼']
+}
+
+test "the ◆ is on the end of a walk, unless that would cover someone, the ▼ or the !" {
+  today = each(Round.all).morning()
+  (aim, places) = (each(Aim.long, :straight_up), standing_places(today.town))
+  for index in 0..places.size by 16 {
+    stock =
+      stock_after(today, [:tied, :tied, :sold, :let_go(0), :burst, :held, :held], places[index])
+    preview = flight.plan(today.town, places[index], stock, :right, aim)
+    plain = Scene { town: today.town, seller: places[index], stock, preview }
+    without = picture(plain).lines().map(line => line.char_list())
+
+    // Besides every sort of mark near him, these take in the children and their numbers.
+    near = places.filter(spot => (spot.column - plain.seller.column).abs() <= 2)
+    marked = ["☻", "☺", "1", "▼", "!", "●"].flat_map(mark => spots_of(mark, picture(plain)))
+    for end in near + marked {
+      scene = Scene { ..plain, walk_end: end }
+      frame = painted(scene)
+      is_taken = without[end.row].get(end.column) is some('Λ' | '☻' | '☺' | '1'..='4' | '▼' | '!')
+      expected: List<Spot> = if is_taken { [] } else { [end] }
+      expect spots_of("◆", frame.text()) == expected
+      expect_every_balloon(scene, frame)
+      expect_every_child(scene, frame.text())
+      expect_seller_and_his_aim(scene, frame.text())
+    }
+  }
 }

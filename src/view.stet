@@ -78,7 +78,7 @@ fn help_dialog(edit state: App) {
 
 // What the picture and the lines around it show at this moment.
 fn scene_of(state: App) -> Scene {
-  claim result.town == state.today.town
+  claim result.town == state.today.town and result.walk_end == state.next_move?.to
   claim if state.animation is none {
     result.seller == state.today.spot
       and result.stock == state.today.stock
@@ -91,6 +91,7 @@ fn scene_of(state: App) -> Scene {
     seller: state.today.spot,
     stock: state.today.stock,
     preview: if state.today.is_done() { none } else { state.preview() },
+    walk_end: state.next_move?.to,
   }
 
   if state.animation is some(playing) { playing.rewind(edit now) }

@@ -667,3 +667,21 @@ test "asking for hints doesn't break a run of steps" {
   _ = player.press("{right.repeat(3)}hh{right.repeat(3)}z")
   expect player.state.today == Round.market_street.morning()
 }
+
+test "the ◆ is on the walk's end for as long as there's walking left" {
+  var player = Player()
+  expect not picture_in(player.press("{to_the_cellar}h")).contains("◆")
+
+  home = player.state.today.town.home
+  for keys in ["h", left, left, "t"] {
+    expect picture_in(player.press(keys)).lines()[home.row].char_list()[home.column] == '◆'
+  }
+
+  expect not player.press(each(left.repeat(72), "z")).contains("◆")
+}
+
+test "there's no ◆ for a move that's made where he stands" {
+  var player = Player()
+  expect not player.press("{to_the_first_child}hh").contains("◆")
+  expect player.press(left + left).contains("◆")
+}

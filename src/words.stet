@@ -21,7 +21,7 @@ pub const help = """
   Space  leap                   u    untie one
   Enter  sell                   x    let one go, for good
 
-  h  hint: can the day still be won? Again for the next move
+  h  hint: can the day be won? Again for a move, walking to ◆
   z  undo     r  restart     n  next town     q  quit
 
   Press Space to play.
