@@ -29,7 +29,7 @@ pub type Notice =
   | sold(Color)
   | refused(Refusal)
   | nothing_to_undo
-  | winnable(route: List<Move>)
+  | winnable(route: List<Move>, taken_back: Size)
   | lost
 
 // What undo goes back to.
@@ -219,12 +219,36 @@ pub fn App.hint(edit self) {
   @animation = none
   if @today.is_done() or @notice is :lost { return }
 
-  if @notice is :winnable(route) { @next_move = moves.first_move(@today, route) }
+  if @notice is :winnable(route, _) { @next_move = moves.first_move(@today, route) }
   if @next_move is not none {
     @notice = :nothing
   } else {
     var search = Search(@today.town)
-    @notice = if search.best_route(@today) is some(route) { :winnable(route) } else { :lost }
+    @notice = if search.best_route(@today) is some(route) { :winnable(route, 0) } else { :lost }
+  }
+}
+
+// Undoes just enough to reach a day that can be won, and gives its verdict.
+pub fn App.go_back(edit self) {
+  @animation = none
+  if @today.is_done() { return }
+
+  // A key that's held down doesn't search again for each press.
+  if @notice is :winnable(route, _) {
+    @notice = :winnable(route, 0)
+    return
+  }
+
+  var search = Search(@today.town), taken_back: Size = 0
+  loop {
+    if search.best_route(@today) is some(route) {
+      @notice = :winnable(route, taken_back)
+      return
+    }
+
+    if @past.last()?.round != @round { panic("every morning can be won") }
+    @obey(:undo)
+    taken_back += 1
   }
 }
 

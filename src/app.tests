@@ -108,3 +108,45 @@ test "the move goes when he takes a stair that doesn't lead back to it" {
   state.obey(:go(:right))
   expect state.today.spot.row == 3 and state.next_move is none
 }
+
+fn can_be_won(today: Day) -> Bool {
+  var search = Search(today.town)
+  search.best_route(today) is not none
+}
+
+// It's small, so that a search is quick, and there are many ways to lose.
+const yard = "\n     *\ny\n==\n\n\n H T  g\n#######  r\n###########"
+
+// Restart and a change of town would leave the yard.
+type Deed = Command where it is not :restart | :next_round
+type Deeds = List<Deed> where it.size <= 60
+
+fn app_in_yard() -> App { app_in(yard, [:yellow, :green, :red, :red, :red, :blue]) }
+
+test "b does what z does, until the day can be won" (deeds: Deeds) {
+  var state = app_in_yard()
+  for deed in deeds { state.obey(deed) }
+  if state.today.is_done() { return }
+
+  var undone = copy state, presses = 0
+  while not can_be_won(undone.today) {
+    undone.obey(:undo)
+    presses += 1
+  }
+
+  state.go_back()
+  expect state.notice is :winnable(_, taken_back) and taken_back == presses
+  expect state == App { ..undone, notice: state.notice, animation: none }
+}
+
+test "b takes back thousands of moves, and its answer still fits on the line" {
+  var state = App.new(:windy_quays)
+  for command in [Command.aim_higher, :leap, :aim_lower, :aim_lower] { state.obey(command) }
+  for _ in 0..6000 {
+    for command in [Command.go(:left), :leap, :go(:right), :leap] { state.obey(command) }
+  }
+
+  state.go_back()
+  expect words.remark(state)
+    == "Took back 12001 moves. The day can be won in 9 more leaps, 9 in all."
+}

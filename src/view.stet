@@ -48,6 +48,7 @@ pub fn show(edit state: App) {
     }
 
     if ui.is_pressed(:char('h')) { state.hint() }
+    if ui.is_pressed(:char('b')) { state.go_back() }
 
     // Each picture has its own timer, since a longer period wouldn't delay a running one's next
     // beat.

@@ -22,6 +22,7 @@ pub const help = """
   Enter  sell                   x    let one go, for good
 
   h  hint: can the day be won? Again for a move, walking to ◆
+  b  go back to when the day could be won
   z  undo     r  restart     n  next town     q  quit
 
   Press Space to play.
@@ -90,21 +91,23 @@ pub fn remark(state: App) -> Text {
     :refused(refusal) => excuse(refusal)
     :sold(color) => "The {color.name} balloon goes, and a coin drops in his pocket."
     :nothing_to_undo => "There's nothing to undo."
-    :winnable(route) => promise(moves.leaps_in(route), state.today.leaps)
+    :winnable(route, 0) => promise(route, state.today)
+    :winnable(route, taken_back) => "Took back {taken_back} {if taken_back == 1 { "move" } else { "moves" }}. {promise(route, state.today)}"
     :lost => "The day can't be won from here. Press b to go back to when it could."
     :nothing if state.next_move is some(move) => directions(move, state.today.spot)
     :nothing => prompt(state.today)
   }
 }
 
-fn promise(more: Int, so_far: Int) -> Text {
+fn promise(route: [Move], today: Day) -> Text {
+  more = moves.leaps_in(route)
   leaps = if more == 0 {
     "with no more leaps"
   } else {
     "in {more.with_noun("more leap", "more leaps")}"
   }
 
-  "The day can be won {leaps}, {so_far + more} in all."
+  "The day can be won {leaps}, {today.leaps + more} in all."
 }
 
 // Each step takes him one column, whether or not it's on a stair.
