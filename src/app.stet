@@ -32,8 +32,13 @@ pub type Notice =
   | winnable(route: List<Move>, taken_back: Size)
   | lost
 
-// What undo goes back to.
-data Snapshot { round: Round, today: Day, facing: Side, aim: Aim, picked: Color }
+// What undo goes back to. `days` is how many days had been begun, which says whose moment this is.
+data Snapshot { round: Round, today: Day, facing: Side, aim: Aim, picked: Color, days: Days }
+
+type Days = Size where it > 0
+
+// Whether he has had help in each day that has been begun and not undone, with today's last.
+type HelpRecord = List<Bool> where it.size > 0
 
 pub type App {
   pub readonly round: Round,
@@ -50,6 +55,8 @@ pub type App {
   past: List<Frozen<Snapshot>> = [],
   // A run of steps is undone all at once.
   is_mid_walk: Bool = false,
+  // It isn't in a Snapshot, since undoing a move doesn't take back the help that came after it.
+  helped: HelpRecord = [false],
 }
 
 pub fn App.new(round: Round) -> App {
@@ -60,8 +67,17 @@ pub fn App.new(round: Round) -> App {
 }
 
 fn App.snapshot(self) -> Snapshot {
-  Snapshot { round: @round, today: @today, facing: @facing, aim: @aim, picked: @picked }
+  Snapshot {
+    round: @round,
+    today: @today,
+    facing: @facing,
+    aim: @aim,
+    picked: @picked,
+    days: @helped.size,
+  }
 }
+
+pub fn App.is_helped(self) -> Bool { @helped[@helped.size - 1] }
 
 spec fn App.is_back_at(self, earlier: Snapshot) -> Bool {
   @round == earlier.round
@@ -214,10 +230,18 @@ fn App.still_wants(self, move: Move, command: Command) -> Bool {
   }
 }
 
+// Asking cuts any animation short, as a command does. Returns false if the day is done, and
+// otherwise counts as help.
+fn App.accept_question(edit self) -> Bool {
+  @animation = none
+  if @today.is_done() { return false }
+  @helped[@helped.size - 1] = true
+  true
+}
+
 // Says whether the day can be won, and if he has just been told that it can, what to do next.
 pub fn App.hint(edit self) {
-  @animation = none
-  if @today.is_done() or @notice is :lost { return }
+  if not @accept_question() or @notice is :lost { return }
 
   if @notice is :winnable(route, _) { @next_move = moves.first_move(@today, route) }
   if @next_move is not none {
@@ -230,8 +254,7 @@ pub fn App.hint(edit self) {
 
 // Undoes just enough to reach a day that can be won, and gives its verdict.
 pub fn App.go_back(edit self) {
-  @animation = none
-  if @today.is_done() { return }
+  if not @accept_question() { return }
 
   // A key that's held down doesn't search again for each press.
   if @notice is :winnable(route, _) {
@@ -253,7 +276,9 @@ pub fn App.go_back(edit self) {
 }
 
 // The past is kept, so that a slip of the finger can be undone.
-fn App.begin(edit self, round: Round) { self = App { ..App.new(round), past: @past } }
+fn App.begin(edit self, round: Round) {
+  self = App { ..App.new(round), past: @past, helped: @helped + [false] }
+}
 
 fn App.undo(edit self) {
   earlier = @past.pop() else {
@@ -263,6 +288,7 @@ fn App.undo(edit self) {
 
   (@round, @today) = (earlier.round, earlier.today)
   (@facing, @aim, @picked) = (earlier.facing, earlier.aim, earlier.picked)
+  @helped.truncate(earlier.days)
   @is_mid_walk = false
 }
 

@@ -136,7 +136,7 @@ test "b does what z does, until the day can be won" (deeds: Deeds) {
 
   state.go_back()
   expect state.notice is :winnable(_, taken_back) and taken_back == presses
-  expect state == App { ..undone, notice: state.notice, animation: none }
+  expect state == App { ..undone, notice: state.notice, animation: none, helped: [true] }
 }
 
 test "b takes back thousands of moves, and its answer still fits on the line" {
@@ -149,4 +149,39 @@ test "b takes back thousands of moves, and its answer still fits on the line" {
   state.go_back()
   expect words.remark(state)
     == "Took back 12001 moves. The day can be won in 9 more leaps, 9 in all."
+}
+
+test "hints change nothing but the words, however they're mixed in" (deeds: Deeds, asks: [u8; 60]) {
+  var plain = app_in_yard(), asking = app_in_yard(), has_asked = false
+  for at, deed in deeds {
+    for _ in 0..asks[at] % 3 {
+      has_asked = has_asked or not asking.today.is_done()
+      asking.hint()
+    }
+
+    plain.obey(deed)
+    asking.obey(deed)
+    expect asking.is_helped() == has_asked and not plain.is_helped()
+    expect plain == App { ..asking, notice: plain.notice, next_move: none, helped: [false] }
+  }
+}
+
+// The leaps, and then the ties, unties and lettings go.
+fn price_of(route: [Move]) -> (Int, Int) {
+  (
+    route.count(move => move.action is some(:leap(_, _))),
+    route.count(move => move.action is some(:tie(_) | :untie(_) | :let_go(_))),
+  )
+}
+
+test "a move that's on show always begins a best route" (deeds: Deeds) {
+  var state = app_in_yard(), search = Search(state.today.town)
+  for deed in deeds {
+    if state.next_move is none { _ = state.hear_next_move() }
+    for _ in 0..if deed is :go(_) { 3 } else { 1 } { state.obey(deed) }
+    move = state.next_move else continue
+    later = moves.after_move(state.today, move) else panic("he can't make it")
+    rest = search.best_route(later) else panic("it loses the day")
+    expect search.best_route(state.today).map(best => price_of(best)) == price_of([move] + rest)
+  }
 }

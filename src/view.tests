@@ -515,6 +515,15 @@ test "he's sent home once everyone is served, and not before" {
 // Returns the remark line after these keys are typed.
 fn Player.hears(edit self, keys: Str) -> Text { @press(keys).lines()[town_rows + 3].trim() }
 
+fn Player.farewell(edit self) -> Text { @watch().lines()[town_rows + 2].trim() }
+
+// Plays Market Street from its morning with no hints, and returns the farewell.
+fn Player.win_at_par(edit self) -> Text {
+  @face(:right)
+  _ = @press(to_the_cellar + left.repeat(74))
+  @farewell()
+}
+
 const lost_day = "The day can't be won from here. Press b to go back to when it could."
 
 // These serve everyone in Market Street at par, and leave him in the cellar.
@@ -613,7 +622,8 @@ test "a player who only makes the next move gets home at par, as he's promised a
     expect player.state.next_move is none
   }
 
-  expect player.watch().contains("in {round.par} leaps. That's par!")
+  (coins, leaps) = [(5, 4), (7, 9), (6, 17)][Int(round)]
+  expect player.farewell() == "Home, with {coins} coins, in {leaps} leaps. That's par! With help."
 }
 
 test "the walk home is counted afresh at each step, and the spare greens are kept" {
@@ -666,6 +676,7 @@ test "asking for hints doesn't break a run of steps" {
   var player = Player()
   _ = player.press("{right.repeat(3)}hh{right.repeat(3)}z")
   expect player.state.today == Round.market_street.morning()
+  expect player.win_at_par().ends_with("That's par! With help.")
 }
 
 test "the ◆ is on the walk's end for as long as there's walking left" {
@@ -718,4 +729,44 @@ test "b in a day that can be won only covers the move with the verdict" {
   expect player.hears(up) == move
   _ = player.press("{right}z")
   expect player.state.today == Round.market_street.morning()
+}
+
+test "a restart or a new town begins without help, and h and b do nothing once it's done" {
+  var player = Player()
+  _ = player.press(each("hr", "br", "{right}hr", "hnnn"))
+  expect player.win_at_par() == "Home, with 5 coins, in 4 leaps. That's par!"
+
+  (text, before) = (player.press(""), player.state)
+  expect player.press(each("h", "b", "hh")) == text and player.state == before
+}
+
+test "undo brings back an earlier day helped or not, as it was left" {
+  var player = Player()
+  (keys, is_helped) = each(
+    ("{right}hrzz", true),
+    ("hnz", true),
+    ("{right}bz", true),
+    ("{right}rhzz", false),
+    ("nhz", false),
+    ("nhnhzz", false),
+    ("nhzhnz", true),
+    // He walks back to where he began, so undo doesn't stop at these restarts.
+    ("{right}{left}{left}hrz", true),
+    ("{right}{left}{left}rhz", false),
+  )
+
+  _ = player.press(keys)
+  expect player.win_at_par().ends_with(if is_helped { "par! With help." } else { "par!" })
+}
+
+test "a hint doesn't make a restart into something to undo" {
+  var player = Player()
+  expect player.hears("hrz") == "There's nothing to undo."
+}
+
+test "asking after undoing the last walk home still counts as help" {
+  var player = Player()
+  _ = player.win_at_par()
+  _ = player.press("zh" + left.repeat(74))
+  expect player.farewell().ends_with("That's par! With help.")
 }

@@ -171,7 +171,8 @@ pub fn farewell(state: App) -> Text {
     "Par is {par}."
   }
 
-  "Home, with {state.today.stock.coins()} coins, in {leaps.with_noun("leap", "leaps")}. {verdict}"
+  help_taken = if state.is_helped() { " With help." } else { "" }
+  "Home, with {state.today.stock.coins()} coins, in {leaps.with_noun("leap", "leaps")}. {verdict}{help_taken}"
 }
 
 // Where all of the balloons are.
