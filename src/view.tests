@@ -770,3 +770,8 @@ test "asking after undoing the last walk home still counts as help" {
   _ = player.press("zh" + left.repeat(74))
   expect player.farewell().ends_with("That's par! With help.")
 }
+
+test "the help says how to tell balloons apart without color" {
+  var player = Player()
+  expect player.press("?").contains("Without color, tell balloons apart by the lines below")
+}

@@ -15,6 +15,7 @@ pub const help = """
   With exactly as much he hovers, and can glide level.
 
   Wind ‹ › pushes a big bunch hardest. A thorn ✶ bursts a balloon.
+  Without color, tell balloons apart by the lines below the picture.
 
   ← →    turn and walk          1-4  pick a color
   ↑ ↓    aim. He lands at ▼     t    tie one to a railing ╓╥╖
