@@ -100,6 +100,16 @@ spec fn App.remembers_its_walk(self) -> Bool {
       and start.today.leaps == @today.leaps)
 }
 
+// A verdict that the day can be won comes with a route that wins it from here.
+spec fn App.can_keep_its_promise(self) -> Bool {
+  if @notice is :winnable(route, _) { moves.wins(@today, route) } else { true }
+}
+
+// Today counts as helped, and the earlier days are as they were left.
+spec fn App.has_had_help_since(self, before: App) -> Bool {
+  @helped == before.helped[..before.helped.size - 1] + [true]
+}
+
 // The color that a command asks him to move, from where and to where, if he's in reach of those.
 spec fn App.balloon_asked_for(self, command: Command) -> (Color, Place, Place)? {
   match command {
@@ -182,6 +192,33 @@ pub fn App.obey(edit self, command: Command) {
     command is not :leap or not @differs_from(old self)
   }
 
+  // Only a new day begins without help, and only undo goes back to an earlier day's.
+  claim match command {
+    :restart | :next_round => @helped == old @helped + [false]
+    :undo if (old @past).last() is some(earlier) =>
+      @helped == (old @helped)[..min(earlier.days, old @helped.size)]
+    else => @helped == old @helped
+  }
+
+  claim if @past.size > old @past.size { @past[old @past.size].days == old @helped.size }
+
+  // A verdict lasts until the next command, and no command warns him that the day is lost.
+  claim if @notice is :winnable(_, _) | :lost {
+    @notice == old @notice and @today == old @today and @today.is_done()
+  }
+
+  // A hinted move stays while he only turns, aims or picks, or is refused. Once the day has changed
+  // it's gone, unless he took a step and can still make it.
+  claim @next_move is none or @next_move == old @next_move
+  claim if command is not :undo | :restart | :next_round and @today == old @today {
+    @next_move == old @next_move
+      or (command is :go(_) and old @next_move is some(move) and not moves.is_ahead(@today, move))
+  }
+
+  claim if @differs_from(old self) and old @next_move is some(move) {
+    (@next_move is not none) == (command is :go(_) and moves.is_ahead(@today, move))
+  }
+
   @animation = none
   if @today.is_done() and command is not :undo | :restart | :next_round { return }
 
@@ -241,6 +278,17 @@ fn App.accept_question(edit self) -> Bool {
 
 // Says whether the day can be won, and if he has just been told that it can, what to do next.
 pub fn App.hint(edit self) {
+  // It costs him nothing but the words "With help.", and not even those once the day is done.
+  claim self
+    == if (old @today).is_done() {
+      App { ..old self, animation: none }
+    } else {
+      App { ..old self, animation: none, notice: @notice, next_move: @next_move, helped: @helped }
+    }
+
+  claim if not @today.is_done() { @has_had_help_since(old self) }
+  claim if (old self).can_keep_its_promise() { @can_keep_its_promise() }
+
   if not @accept_question() or @notice is :lost { return }
 
   if @notice is :winnable(route, _) { @next_move = moves.first_move(@today, route) }
@@ -254,6 +302,19 @@ pub fn App.hint(edit self) {
 
 // Undoes just enough to reach a day that can be won, and gives its verdict.
 pub fn App.go_back(edit self) {
+  // It takes back as many changes as it says, as undo would, and forgets no others.
+  claim if (old @today).is_done() {
+    self == App { ..old self, animation: none }
+  } else {
+    @notice is :winnable(_, count)
+      and @past.size == old @past.size - count
+      and @past == (old @past)[..@past.size]
+      and @is_back_at(if count == 0 { (old self).snapshot() } else { (old @past)[@past.size] })
+      and @has_had_help_since(old self)
+  }
+
+  claim if (old self).can_keep_its_promise() { @can_keep_its_promise() }
+
   if not @accept_question() { return }
 
   // A key that's held down doesn't search again for each press.
@@ -264,12 +325,18 @@ pub fn App.go_back(edit self) {
 
   var search = Search(@today.town), taken_back: Size = 0
   loop {
+    invariant @past.size == old @past.size - taken_back and @past == (old @past)[..@past.size]
+    invariant @is_back_at(
+      if taken_back == 0 { (old self).snapshot() } else { (old @past)[@past.size] }
+    )
+    invariant @has_had_help_since(old self)
+
     if search.best_route(@today) is some(route) {
       @notice = :winnable(route, taken_back)
       return
     }
 
-    if @past.last()?.round != @round { panic("every morning can be won") }
+    if @past.last()?.days != @helped.size { panic("every morning can be won") }
     @obey(:undo)
     taken_back += 1
   }
@@ -310,4 +377,18 @@ pub fn undo_gives_everything_back(before: App, command: Command) -> Bool {
     is_reading_help: after.is_reading_help,
     is_mid_walk: false,
   }
+}
+
+// Help that's asked for after a move outlasts the undoing of that move. But if it was asked for in
+// a new day, undoing that day's beginning gives back the earlier one, helped or not as it was left.
+pub fn help_belongs_to_its_day(before: App, command: Command) -> Bool {
+  claim result
+
+  var after = copy before
+  after.obey(command)
+  if after.past.size <= before.past.size or after.today.is_done() { return true }
+
+  after.hint()
+  after.obey(:undo)
+  after.is_helped() == (command is not :restart | :next_round or before.is_helped())
 }

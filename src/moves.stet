@@ -12,6 +12,10 @@ pub data Move { to: Spot, action: Action? }
 
 // The day after a walk in one direction, or none if no such walk ends on that spot.
 pub fn after_walk(today: Day, to: Spot) -> Day? {
+  claim if result is some(later) {
+    later.spot == to and later.stock == today.stock and later.leaps == today.leaps
+  }
+
   side: Side = if to.column < today.spot.column { :left } else { :right }
   var later = copy today
   while later.spot.column != to.column {
@@ -23,6 +27,10 @@ pub fn after_walk(today: Day, to: Spot) -> Day? {
 
 // The day after a move, or none if the rules refuse it.
 pub fn after_move(today: Day, move: Move) -> Day? {
+  claim if result is some(later) {
+    later.leaps == today.leaps + if move.action is some(:leap(_, _)) { 1 } else { 0 }
+  }
+
   var later = try after_walk(today, move.to)
   if move.action is some(action) {
     act(edit later, action) catch _ { return none }
@@ -49,15 +57,24 @@ fn act(edit today: Day, action: Action) {
 
 pub fn leaps_in(route: [Move]) -> Size { route.count(move => move.action is some(:leap(_, _))) }
 
-// Whether the rules allow each of these moves in turn, and the last one finishes the day.
-pub fn wins(today: Day, route: [Move]) -> Bool {
+// The day after these moves, or none if one is refused or the day is done before it.
+fn after_route(today: Day, route: [Move]) -> Day? {
+  // So the total that a verdict gives is the score that its route ends on.
+  claim if result is some(end) { end.leaps == today.leaps + leaps_in(route) }
+
   var now = copy today
-  for move in route {
-    if now.is_done() { return false }
-    now = after_move(now, move) else return false
+  for at, move in route {
+    invariant now.leaps == today.leaps + route[..at].count(made => made.action is some(:leap(_, _)))
+
+    if now.is_done() { return none }
+    now = try after_move(now, move)
   }
 
-  now.is_done()
+  now
+}
+
+pub fn wins(today: Day, route: [Move]) -> Bool {
+  after_route(today, route) is some(end) and end.is_done()
 }
 
 // A route's first move, taking in any walks that lead up to it as far as one direction will do.
