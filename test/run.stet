@@ -15,6 +15,14 @@ fn wait_for(terminal: net.Conn, edit screen: tui.Pane, text: Str) {
   }
 }
 
+fn expect_answer(terminal: net.Conn, edit screen: tui.Pane, keys: Str, answer: Str) {
+  asked = Clock.monotonic()
+  terminal.add(keys.bytes)
+  wait_for(terminal, edit screen, answer)
+  delay = Clock.monotonic() - asked
+  if delay > 2s { panic("it took {delay} to answer {keys}") }
+}
+
 fn main() {
   program = settings.program("PROGRAM") else panic("PROGRAM isn't set")
   options = exec.Start {
@@ -38,6 +46,12 @@ fn main() {
   wait_for(terminal, edit screen, "This child wants green.")
   terminal.add("\r".bytes)
   wait_for(terminal, edit screen, "coins 1 = 0 hovers")
+
+  // The bell tower's morning takes the longest search of all.
+  terminal.add("nn".bytes)
+  wait_for(terminal, edit screen, "The Bell Tower")
+  expect_answer(terminal, edit screen, "h", "in 17 more leaps, 17 in all.")
+  expect_answer(terminal, edit screen, "1xb", "Took back 1 move.")
   terminal.add("q".bytes)
 
   // Read to the end, since it can't end while the terminal's buffer is full.
