@@ -32,7 +32,7 @@ pub type Notice =
   | winnable(route: List<Move>, taken_back: Size)
   | lost
 
-// What undo goes back to. `days` is how many days had been begun, which says whose moment this is.
+// What undo goes back to. `days` is how many days had been begun, so it says which day this is in.
 data Snapshot { round: Round, today: Day, facing: Side, aim: Aim, picked: Color, days: Days }
 
 type Days = Size where it > 0
@@ -360,7 +360,7 @@ fn App.undo(edit self) {
 }
 
 // Undoing a change gives back the whole App, so a field that's added later can't be forgotten.
-// Only the remark, the hinted move, the animation, the help and the run of steps don't come back.
+// Only the remark, the hinted move, the animation, the help page and the run of steps stay away.
 pub fn undo_gives_everything_back(before: App, command: Command) -> Bool {
   claim result
 

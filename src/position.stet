@@ -6,7 +6,7 @@ import ./landings { Load }
 import ./stock { Color }
 import ./terraces { Terraces }
 
-// The most in any of the towns.
+// The most in any of the towns. A tally has a fixed size, so that making one allocates nothing.
 const max_railings = 4
 
 // Where his balloons are.

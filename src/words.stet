@@ -93,7 +93,8 @@ pub fn remark(state: App) -> Text {
     :sold(color) => "The {color.name} balloon goes, and a coin drops in his pocket."
     :nothing_to_undo => "There's nothing to undo."
     :winnable(route, 0) => promise(route, state.today)
-    :winnable(route, taken_back) => "Took back {taken_back} {if taken_back == 1 { "move" } else { "moves" }}. {promise(route, state.today)}"
+    :winnable(route, 1) => "Took back 1 move. {promise(route, state.today)}"
+    :winnable(route, count) => "Took back {count} moves. {promise(route, state.today)}"
     :lost => "The day can't be won from here. Press b to go back to when it could."
     :nothing if state.next_move is some(move) => directions(move, state.today.spot)
     :nothing => prompt(state.today)
