@@ -325,12 +325,6 @@ pub fn App.go_back(edit self) {
 
   var search = Search(@today.town), taken_back: Size = 0
   loop {
-    invariant @past.size == old @past.size - taken_back and @past == (old @past)[..@past.size]
-    invariant @is_back_at(
-      if taken_back == 0 { (old self).snapshot() } else { (old @past)[@past.size] }
-    )
-    invariant @has_had_help_since(old self)
-
     if search.best_route(@today) is some(route) {
       @notice = :winnable(route, taken_back)
       return

@@ -63,9 +63,7 @@ fn after_route(today: Day, route: [Move]) -> Day? {
   claim if result is some(end) { end.leaps == today.leaps + leaps_in(route) }
 
   var now = copy today
-  for at, move in route {
-    invariant now.leaps == today.leaps + route[..at].count(made => made.action is some(:leap(_, _)))
-
+  for move in route {
     if now.is_done() { return none }
     now = try after_move(now, move)
   }
