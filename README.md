@@ -5,7 +5,7 @@ A puzzle for the terminal. A balloon seller starts the morning so light that he 
     stet build
     tmp/main
 
-It needs a window of at least 80 by 24, and looks best with 24-bit color.
+It needs a window of at least 80 by 24, and looks best with 24-bit color. Without color the balloons in the picture all look alike, so go by the lines below it.
 
 ## How to play
 A yellow balloon lifts 1, a green 2, a blue 3 and a red 4. He weighs 15, and a coin weighs 1. With more lift than weight he rises, with exactly as much he hovers, and with less he sinks. The number above a child ☺ is the balloon that they want.
@@ -21,10 +21,14 @@ Every balloon is always in the picture: ● if it's held, tied or sold, ○ if i
 | 1 to 4 | Pick a color |
 | t, u | Tie one of that color to the railing ╓╥╖ beside him, or untie one |
 | x | Let one of that color go |
+| h | Say whether the day can still be won, and in how many leaps. Press it again for the next move |
+| b | Go back to when the day could be won |
 | z, r, n | Undo, restart, or go to the next town |
 | ?, q | Help, or quit |
 
-Wind ‹ › pushes a big bunch hardest, and coins hold him against it. A thorn ✶ bursts his biggest balloon. Par is the number of leaps in the best route that we know of.
+Wind ‹ › pushes a big bunch hardest, and coins hold him against it. A thorn ✶ bursts his biggest balloon. Par is the number of leaps in the best route.
+
+One leap can lose the day, and he isn't warned unless he's short of a color. A hint's move stays on show as he walks, and ◆ marks where the walk ends. Once you've pressed h or b in a day, its farewell ends "With help."
 
 For a first sale, close the help with Space, press → twelve times, and then Space and Enter. That leaves him hovering, so aim a glide across the street.
 
@@ -51,25 +55,40 @@ These hold for every action within a day, in any town. Undo, restart and a chang
 - The score starts at 0, and goes up by one for each leap that's made. Nothing else in a day changes it.
 - The day is done exactly when he's home and every child has a balloon.
 
-These hold for every command that the player gives.
+These hold for every command that the player gives, apart from h and b.
 
 - Undo brings back the town, the day and its score, his facing, his aim and the picked color, as they were before the last change. A run of steps counts as one change, and never takes in a leap or a balloon's move. No earlier change is forgotten, even by a restart.
 - Restart gives the same town's morning, and the next town begins with its own.
 - Apart from those three, only a leap that's made changes the score. He moves only by a step to the side asked, or by a leap to where the preview for his facing and aim said.
 - Until the day is done, selling moves a balloon of the color that the child beside him wants, and tying, untying and letting go move one of the picked color, whenever that's possible. Walking, aiming and picking never move a balloon.
 
+These hold for hints.
+
+- Pressing h changes only the remark, the hinted move and whether today counts as helped, and cuts an animation short. The day, the score, his facing, his aim, the picked color and what undo takes back all stay as they were.
+- Pressing b takes back exactly as many changes as it counts, brings back what undo would, and forgets no others. That it takes back no more than it must is only tested.
+- Until the day is done, h and b mark it as helped, and no earlier day. After that they only cut an animation short.
+- Undoing a move doesn't clear the help that was asked for after it. A restart or a new town begins without help, and undoing it gives back the earlier day's.
+- A verdict is gone after the next command, and no other key gives one.
+- A hinted move stays while he aims, picks or is refused a move. Once the day changes it's gone, unless he took a step and one walk still gets him to it, with something left to do.
+
 These hold for the layout of every picture. Drawing the marks and the top line on the screen is only tested.
 
 - When nothing is moving, the picture is laid out from the day's own town, spot and balloons, and until the day is done, its preview. The top line's held, tied, sold and lost are true counts of the balloons.
 - There's exactly one mark for each balloon, in a cell of its own inside the map. When nothing is moving, it has the right shape.
-- No balloon is placed on his head or feet, a child, a waiting child's number, the ▼ or the !.
+- No balloon is placed on his head or feet, a child, a waiting child's number, the ▼, the ! or the ◆.
+- The ◆ is placed on the end of the hinted walk, exactly when that covers neither him, a child, a waiting child's number, the ▼ nor the !.
 - The ▼ is placed where the leap lands. The ! is placed inside the map, and off him, the children and their numbers.
 
 ## What's checked as it runs
 The proofs cover the calls that return, and don't show that nothing panics. The game panics, and doesn't carry on, if a town's map is malformed or its home is out of sight, or if the picture has no free cell left for a mark. The tests meet none of those in the three towns.
 
+Before he's told that the day can be won, the route is played to its end under the game's own rules. So there's a route that finishes with just the score that he's promised. The game panics if that check fails, if b finds that even the morning can't be won, or if a hint is asked for in a town with more than 4 railings, 32 children or 64 runs of level footing.
+
 ## What's only tested
-- That each town can be won in its par, by playing it with keys. A search of every route, which was run once and isn't among the tests, found none shorter.
+- That each town can be won in its par, by playing it with keys. The hints' search finds no shorter route.
+- That a hint's route is a best one, and that a day that's called lost can't be won. In small towns, drawn by hand and at random, the search agrees with a plain model that tries every key. In the three real ones, tests check its landings for every load, and its moves on a sample of days, against the rules.
+- That following the hints gets him home in the leaps promised, that a move on show still begins a best route, and the words of each answer.
+- That an answer comes within two seconds. The longest search, from the bell tower's morning, takes about half a second and 60 MB.
 - Exactly how high, far and fast he goes within those limits, which aims are jumps, the wind's strength, and the words for a refusal.
 - That a seller who sinks is never stuck in the air, from any standing place in the three towns.
 - Each town's morning, and the order of the towns. That includes reading the maps.
@@ -79,4 +98,4 @@ The proofs cover the calls that return, and don't show that nothing panics. The 
 - The screen, the animations and the keys. From every standing place in the three towns, tests look for his head and feet, the ▼ or the !, the children, and each balloon in its color and close to whoever has it. They try a sample of the places that the balloons could be in.
 
 ## The code
-The rules are in src/stock.stet (balloons and weight), src/town.stet (the map), src/flight.stet (leaps, with the terms of their claims in src/flight_rules.stet and their proof in src/proofs/) and src/day.stet (actions). src/rounds.stet lists the towns, whose maps are in src/towns/. A new town also needs a winning route in src/routes.tests. The rest is the interface, where src/scene.stet paints the picture and src/layout.stet keeps its marks apart.
+The rules are in src/stock.stet (balloons and weight), src/town.stet (the map), src/flight.stet (leaps, with the terms of their claims in src/flight_rules.stet and their proof in src/proofs/) and src/day.stet (actions). src/rounds.stet lists the towns, whose maps are in src/towns/. A new town also needs a winning route in src/routes.tests. Hints come from src/search.stet, which works on the runs of level footing in src/terraces.stet, the tallies in src/position.stet and the remembered leaps in src/landings.stet, and answers with the moves of src/moves.stet. A change to the rules has to be made there too, and src/search.tests fails until it is. The rest is the interface, where src/scene.stet paints the picture and src/layout.stet keeps its marks apart.

@@ -3,7 +3,7 @@ import ./day { Day }
 import ./stock { Color }
 import ./town { Town }
 
-// `par` is the number of leaps in the best route that we know of.
+// `par` is the number of leaps in the best route.
 pub table Round | title: Str        | par: Int | advice: Str {
   market_street | "Market Street"   | 4        | "Serve the high places while he's still light, and the cellar last."
   windy_quays   | "The Windy Quays" | 9        | "Try hovering across the water. Tie something up, and come back for it."
