@@ -68,8 +68,8 @@ These hold for hints.
 - Pressing b takes back exactly as many changes as it counts, brings back what undo would, and forgets no others. That it takes back no more than it must is only tested.
 - Until the day is done, h and b mark it as helped, and no earlier day. After that they only cut an animation short.
 - Undoing a move doesn't clear the help that was asked for after it. A restart or a new town begins without help, and undoing it gives back the earlier day's.
-- A verdict is gone after the next command, and no other key gives one.
-- A hinted move stays while he aims, picks or is refused a move. Once the day changes it's gone, unless he took a step and one walk still gets him to it, with something left to do.
+- Until the day is done, a verdict is gone after the next command, and no other key gives one.
+- A hinted move stays while he aims or picks, or is refused a leap or a balloon's move. Once the day changes it's gone, unless he took a step and one walk still gets him to it, with something left to do.
 
 These hold for the layout of every picture. Drawing the marks and the top line on the screen is only tested.
 
@@ -98,4 +98,4 @@ Before he's told that the day can be won, the route is played to its end under t
 - The screen, the animations and the keys. From every standing place in the three towns, tests look for his head and feet, the ▼ or the !, the children, and each balloon in its color and close to whoever has it. They try a sample of the places that the balloons could be in.
 
 ## The code
-The rules are in src/stock.stet (balloons and weight), src/town.stet (the map), src/flight.stet (leaps, with the terms of their claims in src/flight_rules.stet and their proof in src/proofs/) and src/day.stet (actions). src/rounds.stet lists the towns, whose maps are in src/towns/. A new town also needs a winning route in src/routes.tests. Hints come from src/search.stet, which works on the runs of level footing in src/terraces.stet, the tallies in src/position.stet and the remembered leaps in src/landings.stet, and answers with the moves of src/moves.stet. A change to the rules has to be made there too, and src/search.tests fails until it is. The rest is the interface, where src/scene.stet paints the picture and src/layout.stet keeps its marks apart.
+The rules are in src/stock.stet (balloons and weight), src/town.stet (the map), src/flight.stet (leaps, with the terms of their claims in src/flight_rules.stet and their proof in src/proofs/) and src/day.stet (actions). src/rounds.stet lists the towns, whose maps are in src/towns/. A new town also needs a winning route in src/routes.tests. Hints come from src/search.stet, which works on the runs of level footing in src/terraces.stet, the tallies in src/position.stet and the remembered leaps in src/landings.stet, and answers with the moves of src/moves.stet. A change to the rules has to be made there too, and src/search.tests compares the two. The rest is the interface, where src/scene.stet paints the picture and src/layout.stet keeps its marks apart.
