@@ -28,12 +28,14 @@ pub type Day {
 
   claim every method { @town == old @town }
 
-  // He never gets further than a step without its counting as a leap, and the score never falls.
+  // He never gets further than a step without its counting as a leap, unless he goes home from
+  // where he could have walked there. The score never falls.
   claim every method {
     @leaps == old @leaps + 1
       or (@leaps == old @leaps
         and (@spot.column - old @spot.column).abs() <= 1
         and (@spot.row - old @spot.row).abs() <= 1)
+      or (@leaps == old @leaps and @spot == @town.home and (old self).can_walk_home())
   }
 
   // No balloon appears, vanishes or changes color, and none comes back once it's sold or lost.
@@ -62,6 +64,8 @@ pub type Refusal =
   | no_way_on
   | too_high_to_see
   | too_light_for_stairs
+  | home_already
+  | no_walk_home
   | no_landing(Ending)
   | nobody_waiting
   | no_railing
@@ -79,6 +83,13 @@ pub fn Day.new(take town: Town, colors: [Color]) -> Day {
 }
 
 // He holds on to things as he walks, so he never floats off. But he can't pull himself downstairs.
+fn after_step(town: Town, from: Spot, side: Side, sinks: Bool) -> Spot {
+  next = town.step_from(from, side) else fail Refusal.no_way_on
+  if not is_in_sight(next) { fail Refusal.too_high_to_see }
+  if next.row > from.row and not sinks { fail Refusal.too_light_for_stairs }
+  next
+}
+
 pub fn Day.walk(edit self, side: Side) {
   claim succeeds
     == (@town.step_from(old @spot, side) is some(footing)
@@ -92,10 +103,37 @@ pub fn Day.walk(edit self, side: Side) {
   claim if @spot.row > old @spot.row { @stock.buoyancy() < 0 }
   claim if fails { self == old self }
 
-  next = @town.step_from(@spot, side) else fail Refusal.no_way_on
-  if not is_in_sight(next) { fail Refusal.too_high_to_see }
-  if next.row > @spot.row and @stock.buoyancy() >= 0 { fail Refusal.too_light_for_stairs }
-  @spot = next
+  @spot = after_step(@town, @spot, side, sinks: @stock.buoyancy() < 0)
+}
+
+// It tries both sides from every spot, since the way home may turn back at a stair.
+fn has_walk_home(town: Town, from: Spot, sinks: Bool) -> Bool {
+  var reached: List<Spot> = [from], at = 0
+  while at < reached.size {
+    here = reached[at]
+    if here == town.home { return true }
+    for side in Side.all {
+      next = after_step(town, here, side, sinks) catch _ { continue }
+      reached.push_unique(next)
+    }
+
+    at += 1
+  }
+
+  false
+}
+
+pub fn Day.can_walk_home(self) -> Bool { has_walk_home(@town, @spot, sinks: @stock.buoyancy() < 0) }
+
+// It only saves him a walk. If it saved him a leap, par and the hints would be wrong.
+pub fn Day.go_home(edit self) {
+  if @spot == @town.home { fail Refusal.home_already }
+  if not @can_walk_home() {
+    if has_walk_home(@town, @spot, sinks: true) { fail Refusal.too_light_for_stairs }
+    fail Refusal.no_walk_home
+  }
+
+  @spot = @town.home
 }
 
 pub fn Day.preview(self, side: Side, aim: Aim) -> Flight {

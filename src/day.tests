@@ -96,3 +96,52 @@ test "he's short of a color once a thorn has burst one that's needed" {
   _ = day.leap(:right, :straight_up)
   expect day.shortage() == :red
 }
+
+test "going home leaves his balloons where they are, and costs no leap" {
+  var day = new_day()
+  expect day.go_home() fails :home_already
+  day.walk_to(2)
+  day.tie(:red)
+  day.walk_to(10)
+  stock = day.stock
+  day.go_home()
+  expect (day.spot, day.stock, day.leaps) == (day.town.home, stock, 0)
+}
+
+test "he can't go home from where he'd have to leap" {
+  var day = new_day()
+  day.walk_to(3)
+  _ = day.leap(:right, :straight_up)
+  before = copy day
+  expect day.go_home() fails :no_walk_home
+  expect day == before
+}
+
+test "he has to sink to go home down a stair" {
+  var day = Day.new(Town.from_map("\n\n\nH ##\n####"), [:yellow, :blue, :red, :red, :red, :yellow])
+  day.walk_to(3)
+  for buoyancy in [2, 1, 0] {
+    expect day.stock.buoyancy() == buoyancy
+    expect day.go_home() fails :too_light_for_stairs
+    day.let_go(if buoyancy > 0 { :yellow } else { :red })
+  }
+
+  day.go_home()
+  expect day.spot == day.town.home
+}
+
+test "the way home may turn back at a stair" {
+  var day = Day.new(Town.from_map("\n\nH\n===\n   ##\n#####"), [])
+  _ = day.leap(:right, :drop)
+  expect day.spot == Spot { column: 0, row: 4 }
+  day.go_home()
+  expect day.spot == Spot { column: 0, row: 2 }
+}
+
+test "the way home can't go over the top of the picture" {
+  var day = Day.new(Town.from_map("\n  =\nH= =\n#####"), [])
+  day.walk_to(1)
+  expect day.walk(:right) fails :too_high_to_see
+  day.spot = Spot { column: 3, row: 1 }
+  expect day.go_home() fails :no_walk_home
+}

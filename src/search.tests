@@ -192,6 +192,38 @@ test "every day in a random town gets the model's price" (seed: Int) {
   expect_the_models_prices(random_day(seed), 3)
 }
 
+// Whether pressing the arrows can get him home.
+fn plain_walks_home(today: Day) -> Bool {
+  var days: List<Day> = [today], at = 0
+  while at < days.size {
+    for side in Side.all {
+      var later = copy days[at]
+      later.walk(side) catch _ { continue }
+      if not days.any(day => day.spot == later.spot) { days.push(later) }
+    }
+
+    at += 1
+  }
+
+  days.any(day => day.spot == today.town.home)
+}
+
+// So the search needn't know about going home.
+test "going home does just what walking could, and never makes a day cheaper" (seed: Int) {
+  prices = plain_prices(random_day(seed))
+  price_from = Map.of(prices, ((day, price)) => (likeness(day), price))
+  for (today, price) in prices {
+    var later = copy today
+    later.go_home() catch _ {
+      expect today.spot == today.town.home or not plain_walks_home(today)
+      continue
+    }
+
+    expect plain_walks_home(today)
+    if price_from[likeness(later)] is some(rest) { expect price is some(best) and best <= rest }
+  }
+}
+
 // The real towns are too big for the model. But the search is as right in them as in the small
 // ones if, from any day, it considers just what the rules allow on that terrace.
 test "the search's efforts are the rules' own, in the real towns" (round: Round, seed: Int) {

@@ -78,6 +78,8 @@ fn excuse(refusal: Refusal) -> Text {
     :no_way_on => "He can't walk any further that way."
     :too_high_to_see => "He'd be out of sight up there. He can't climb any higher."
     :too_light_for_stairs => "He's too light to go down steps. He has to sink for that."
+    :home_already => "He's home already."
+    :no_walk_home => "He can't walk home from here. He'd have to leap."
     :no_landing(ending) => "{outcome(ending)} He stays put until a leap has a landing place."
     :nobody_waiting => "No child is waiting beside him."
     :no_railing => "There's no railing ╓╥╖ here."
