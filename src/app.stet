@@ -10,6 +10,7 @@ import ./town { Side, is_next_to }
 
 pub type Command =
   | go(Side)
+  | go_home
   | aim_higher
   | aim_lower
   | leap
@@ -177,13 +178,19 @@ pub fn App.obey(edit self, command: Command) {
     }
   }
 
-  // He moves only by a step to the side asked, or by a leap to the place that was shown.
-  claim if command is not :go(_) | :leap | :undo | :restart | :next_round {
+  // He moves only by a step to the side asked, by going home, or by a leap to the place shown.
+  claim if command is not :go(_) | :go_home | :leap | :undo | :restart | :next_round {
     @today.spot == old @today.spot
   }
 
   claim if command is :go(side) and @today.spot != old @today.spot {
     is_next_to(old @today.spot, side, @today.spot)
+  }
+
+  // Going home changes only where he is, and not even that unless he could have walked there.
+  claim if command is :go_home {
+    @today.spot == (if (old @today).can_walk_home() { @today.town.home } else { old @today.spot })
+      and @is_back_at(Snapshot { ..(old self).snapshot(), today: @today })
   }
 
   claim if is_leap_made {
@@ -237,6 +244,7 @@ fn App.attempt(edit self, command: Command) {
   match command {
     // He turns before he walks, so that he can leap either way from any spot.
     :go(side) => if side == @facing { @today.walk(side) } else { @facing = side }
+    :go_home => @today.go_home()
     :aim_higher => @aim = Aim.all.get(Int(@aim) + 1) else @aim
     :aim_lower => @aim = Aim.all.get(Int(@aim) - 1) else @aim
     :leap => @animation = :leaping(@today.leap(@facing, @aim), 0)
@@ -263,7 +271,7 @@ fn App.still_wants(self, move: Move, command: Command) -> Bool {
   match command {
     :go(_) => moves.is_ahead(@today, move)
     :aim_higher | :aim_lower | :pick(_) => true
-    :leap | :sell | :tie | :untie | :let_go | :undo | :restart | :next_round => false
+    :go_home | :leap | :sell | :tie | :untie | :let_go | :undo | :restart | :next_round => false
   }
 }
 

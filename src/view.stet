@@ -17,6 +17,7 @@ const key_line = "←→ walk  ↑↓ aim  Space leap  Enter sell  1-4 pick t ti
 const bindings: List<(Key, Command)> = [
   (:left, :go(:left)),
   (:right, :go(:right)),
+  (:char('g'), :go_home),
   (:up, :aim_higher),
   (:down, :aim_lower),
   (:char(' '), :leap),
