@@ -15,6 +15,7 @@ Every balloon is always in the picture: ● if it's held, tied or sold, ○ if i
 | Key | What it does |
 |-|-|
 | ← → | Turn, and walk |
+| g | Go home at once, if he could walk there. It costs no leap |
 | ↑ ↓ | Aim. Dots show the path of the leap, and ▼ shows where he'll land |
 | Space | Leap |
 | Enter | Sell to the child beside him |

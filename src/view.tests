@@ -503,7 +503,7 @@ test "he's sent home once everyone is served, and not before" {
   var guide = Player(), player = Player(), reminders = 0
   guide.follow_route()
   for keys in guide.typed {
-    if player.press(keys).contains("Now get him home to ⌂.") {
+    if player.press(keys).contains("Press g to take him home.") {
       expect player.state.today.waiting().is_empty()
       reminders += 1
     }
@@ -780,7 +780,7 @@ fn Player.is_home(self) -> Bool { @state.today.spot == @state.today.town.home }
 
 test "g after the last sale ends the day, and z puts him back in the cellar" {
   var player = Player()
-  _ = player.press("{to_the_cellar}1")
+  expect player.hears("{to_the_cellar}1") == "Everyone has a balloon. Press g to take him home."
   in_cellar = player.state.today
   text = player.press("g")
   expect player.state.animation is none and text.contains("held 2  tied 0  sold 5")
@@ -890,4 +890,27 @@ test "g does nothing while the help is open" {
   var player = Player()
   _ = player.press("{right}?g ")
   expect not player.is_home()
+}
+
+test "the reminder offers g only once it would take him home" {
+  var guide = Player(:bell_tower), player = Player(:bell_tower), reminders = List<Text>()
+  guide.follow_route()
+  for keys in guide.typed {
+    remark = player.hears(keys)
+    if not remark.starts_with("Everyone has a balloon.") { continue }
+    var state = copy player.state
+    state.obey(:go_home)
+    expect state.today.is_done() == remark.contains("Press g")
+    reminders.push_unique(remark)
+  }
+
+  expect reminders == [
+    "Everyone has a balloon. Now get him home to ⌂.",
+    "Everyone has a balloon. Press g to take him home.",
+  ]
+}
+
+test "the help names g" {
+  var player = Player()
+  expect player.press("?").contains("g  go home")
 }

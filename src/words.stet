@@ -22,6 +22,7 @@ pub const help = """
   Space  leap                   u    untie one
   Enter  sell                   x    let one go, for good
 
+  g  go home at once, if he could walk there
   h  hint: can the day be won? Again for a move, walking to ◆
   b  go back to when the day could be won
   z  undo     r  restart     n  next town     q  quit
@@ -162,7 +163,9 @@ fn prompt(today: Day) -> Text {
     return "Tied here: {tied.join(", ")}."
   }
 
-  if today.waiting().is_empty() { "Everyone has a balloon. Now get him home to ⌂." } else { "" }
+  if not today.waiting().is_empty() { return "" }
+  if today.can_walk_home() { return "Everyone has a balloon. Press g to take him home." }
+  "Everyone has a balloon. Now get him home to ⌂."
 }
 
 pub fn farewell(state: App) -> Text {
