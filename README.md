@@ -40,6 +40,7 @@ These hold for every action within a day, in any town. Undo, restart and a chang
 - A leap is made exactly when its preview has a landing place. It ends there, with the balloons that the preview gave, and only bursts can change those. He always ends up on stone, a ledge or a roof, and never in a wall or in water.
 - A refused leap really would end as its preview says: on footing that's out of sight, rising through the open sky, in water, on stone where he can't stand, or in the air with no stone underfoot.
 - A step takes him one column to the side asked, and at most one stair up or down. It's made exactly when there's footing there, unless that's out of the picture, or is down a stair while he doesn't sink.
+- He can go home at once exactly when he isn't there and some run of steps, to either side, would get him there with the load that he has. It moves no balloon and costs no leap.
 - Any stone, ledge or roof is footing, if he fits on it and his feet aren't in a ledge, a roof, water or a thorn.
 - Wherever he walks or lands, his head and feet are inside the town's map.
 - The sum is 1, 2, 3 or 4 for each balloon in his hand, less 15 for himself and 1 for each balloon that he has sold.
@@ -58,10 +59,11 @@ These hold for every action within a day, in any town. Undo, restart and a chang
 
 These hold for every command that the player gives, apart from h and b.
 
-- Undo brings back the town, the day and its score, his facing, his aim and the picked color, as they were before the last change. A run of steps counts as one change, and never takes in a leap or a balloon's move. No earlier change is forgotten, even by a restart.
+- Undo brings back the town, the day and its score, his facing, his aim and the picked color, as they were before the last change. A run of steps counts as one change, and never takes in a leap, a balloon's move or a trip home by g, which is a change of its own. No earlier change is forgotten, even by a restart.
 - Restart gives the same town's morning, and the next town begins with its own.
-- Apart from those three, only a leap that's made changes the score. He moves only by a step to the side asked, or by a leap to where the preview for his facing and aim said.
-- Until the day is done, selling moves a balloon of the color that the child beside him wants, and tying, untying and letting go move one of the picked color, whenever that's possible. Walking, aiming and picking never move a balloon.
+- Apart from those three, only a leap that's made changes the score. He moves only by a step to the side asked, by g, or by a leap to where the preview for his facing and aim said.
+- Pressing g leaves him at home if he could walk there, and otherwise where he was. It keeps his facing, his aim and the picked color, and doesn't count as help.
+- Until the day is done, selling moves a balloon of the color that the child beside him wants, and tying, untying and letting go move one of the picked color, whenever that's possible. Walking, going home, aiming and picking never move a balloon.
 
 These hold for hints.
 
@@ -70,7 +72,7 @@ These hold for hints.
 - Until the day is done, h and b mark it as helped, and no earlier day. After that they only cut an animation short.
 - Undoing a move doesn't clear the help that was asked for after it. A restart or a new town begins without help, and undoing it gives back the earlier day's.
 - Until the day is done, a verdict is gone after the next command, and no other key gives one.
-- A hinted move stays while he aims or picks, or is refused a leap or a balloon's move. Once the day changes it's gone, unless he took a step and one walk still gets him to it, with something left to do.
+- A hinted move stays while he aims or picks, or is refused a leap, a balloon's move or a trip home. Once the day changes it's gone, unless he took a step and one walk still gets him to it, with something left to do.
 
 These hold for the layout of every picture. Drawing the marks and the top line on the screen is only tested.
 
@@ -88,6 +90,7 @@ Before he's told that the day can be won, the route is played to its end under t
 ## What's only tested
 - That each town can be won in its par, by playing it with keys. The hints' search finds no shorter route.
 - That a hint's route is a best one, and that a day that's called lost can't be won. In small towns, drawn by hand and at random, the search agrees with a plain model that tries every key. In the three real ones, tests check its landings for every load, and its moves on a sample of days, against the rules.
+- That g never makes a day cheaper than the hints say, or wins one that they call lost, and that the reminder offers g only when it would work.
 - That following the hints gets him home in the leaps promised, that a move on show still begins a best route, and the words of each answer.
 - That an answer comes within two seconds. The longest search, from the bell tower's morning, takes about half a second and 60 MB.
 - Exactly how high, far and fast he goes within those limits, which aims are jumps, the wind's strength, and the words for a refusal.
@@ -99,4 +102,4 @@ Before he's told that the day can be won, the route is played to its end under t
 - The screen, the animations and the keys. From every standing place in the three towns, tests look for his head and feet, the ▼ or the !, the children, and each balloon in its color and close to whoever has it. They try a sample of the places that the balloons could be in.
 
 ## The code
-The rules are in src/stock.stet (balloons and weight), src/town.stet (the map), src/flight.stet (leaps, with the terms of their claims in src/flight_rules.stet and their proof in src/proofs/) and src/day.stet (actions). src/rounds.stet lists the towns, whose maps are in src/towns/. A new town also needs a winning route in src/routes.tests. Hints come from src/search.stet, which works on the runs of level footing in src/terraces.stet, the tallies in src/position.stet and the remembered leaps in src/landings.stet, and answers with the moves of src/moves.stet. A change to the rules has to be made there too, and src/search.tests compares the two. The rest is the interface, where src/scene.stet paints the picture and src/layout.stet keeps its marks apart.
+The rules are in src/stock.stet (balloons and weight), src/town.stet (the map), src/flight.stet (leaps, with the terms of their claims in src/flight_rules.stet and their proof in src/proofs/) and src/day.stet (actions, with the proof of the walk home in src/proofs/). src/rounds.stet lists the towns, whose maps are in src/towns/. A new town also needs a winning route in src/routes.tests. Hints come from src/search.stet, which works on the runs of level footing in src/terraces.stet, the tallies in src/position.stet and the remembered leaps in src/landings.stet, and answers with the moves of src/moves.stet. A change to the rules has to be made there too, and src/search.tests compares the two. The rest is the interface, where src/scene.stet paints the picture and src/layout.stet keeps its marks apart.

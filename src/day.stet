@@ -1,5 +1,7 @@
 // One day's round of a town, and all that the seller can do on it. An action that's refused
 // changes nothing.
+part proofs/day
+
 import ./flight { Aim, Ending, Flight, only_bursts }
 import ./spot { Spot }
 import ./stock { Balloon, Color, Stock, follows, one_moved }
@@ -106,27 +108,74 @@ pub fn Day.walk(edit self, side: Side) {
   @spot = after_step(@town, @spot, side, sinks: @stock.buoyancy() < 0)
 }
 
+// One step to either side can take him from the one spot to the other.
+spec fn is_step(town: Town, from: Spot, to: Spot, sinks: Bool) -> Bool {
+  (town.step_from(from, :left) == to or town.step_from(from, :right) == to)
+    and to.row >= 1
+    and (to.row <= from.row or sinks)
+}
+
+spec fn leads(town: Town, from: Spot, to: Spot, steps: Int, sinks: Bool) -> Bool {
+  if steps <= 0 { return to == from }
+  any before: Spot {
+    leads(town, from, before, steps - 1, sinks) and is_step(town, before, to, sinks)
+  }
+}
+
+// This Int has no limit, where the one in `any steps: Int` would have 64 bits.
+spec data Steps { count: Int }
+
+spec fn can_walk(town: Town, from: Spot, to: Spot, sinks: Bool) -> Bool {
+  any steps: Steps { leads(town, from, to, steps.count, sinks) }
+}
+
 // It tries both sides from every spot, since the way home may turn back at a stair.
 fn has_walk_home(town: Town, from: Spot, sinks: Bool) -> Bool {
+  claim result == can_walk(town, from, town.home, sinks)
+  claim if result and from != town.home { town.can_stand(town.home) and is_in_sight(town.home) }
+
+  proof is_a_walk(town, from, from, Steps { count: 0 }, sinks)
   var reached: List<Spot> = [from], at = 0
   while at < reached.size {
+    invariant 0 <= at <= reached.size and reached.has(from)
+    invariant every spot in reached { can_walk(town, from, spot, sinks) }
+    invariant every spot in reached { spot == from or (town.can_stand(spot) and is_in_sight(spot)) }
+    invariant every i in 0..at {
+      reached[i] != town.home and every next: Spot {
+        if is_step(town, reached[i], next, sinks) { reached.has(next) }
+      }
+    }
+
     here = reached[at]
     if here == town.home { return true }
     for side in Side.all {
       next = after_step(town, here, side, sinks) catch _ { continue }
+      proof one_more_step(town, from, here, next, sinks)
       reached.push_unique(next)
     }
 
     at += 1
   }
 
+  prove every steps: Steps { not leads(town, from, town.home, steps.count, sinks) } by {
+    stays_among(reached, town, from, steps.count, sinks)
+  }
+
   false
 }
 
-pub fn Day.can_walk_home(self) -> Bool { has_walk_home(@town, @spot, sinks: @stock.buoyancy() < 0) }
+pub fn Day.can_walk_home(self) -> Bool {
+  claim result == can_walk(@town, @spot, @town.home, @stock.buoyancy() < 0)
+
+  has_walk_home(@town, @spot, sinks: @stock.buoyancy() < 0)
+}
 
 // It only saves him a walk. If it saved him a leap, par and the hints would be wrong.
 pub fn Day.go_home(edit self) {
+  claim succeeds == (old @spot != @town.home and (old self).can_walk_home())
+  claim @stock == old @stock and @leaps == old @leaps
+  claim if succeeds { @spot == @town.home } else { self == old self }
+
   if @spot == @town.home { fail Refusal.home_already }
   if not @can_walk_home() {
     if has_walk_home(@town, @spot, sinks: true) { fail Refusal.too_light_for_stairs }
