@@ -134,12 +134,12 @@ fn has_walk_home(town: Town, from: Spot, sinks: Bool) -> Bool {
   claim result == can_walk(town, from, town.home, sinks)
   claim if result and from != town.home { town.can_stand(town.home) and is_in_sight(town.home) }
 
-  proof is_a_walk(town, from, from, Steps { count: 0 }, sinks)
   var reached: List<Spot> = [from], at = 0
   while at < reached.size {
-    invariant 0 <= at <= reached.size and reached.has(from)
     invariant every spot in reached { can_walk(town, from, spot, sinks) }
     invariant every spot in reached { spot == from or (town.can_stand(spot) and is_in_sight(spot)) }
+
+    // The spots before `at` aren't home, and every step from them has been tried.
     invariant every i in 0..at {
       reached[i] != town.home and every next: Spot {
         if is_step(town, reached[i], next, sinks) { reached.has(next) }
