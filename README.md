@@ -37,31 +37,33 @@ For a first sale, close the help with Space, press → twelve times, and then Sp
 These hold for every action within a day, in any town. Undo, restart and a change of town replace the whole day, and have their own rules below.
 
 - No balloon appears, vanishes or changes color, and one that's sold or lost never comes back.
-- A leap is made exactly when its preview has a landing place. It ends there, with the balloons that the preview gave, and only bursts can change those. He always ends up on stone, a ledge or a roof, and never in a wall or in water.
+- A leap is made exactly when its preview has a landing place. It ends there, and costs him only the balloons that burst in the preview. He always ends up on stone, a ledge or a roof, and never in a wall or in water.
 - A refused leap really would end as its preview says: on footing that's out of sight, rising through the open sky, in water, on stone where he can't stand, or in the air with no stone underfoot.
 - A step takes him one column to the side asked, and at most one stair up or down. It's made exactly when there's footing there, unless that's out of the picture, or is down a stair while he doesn't sink.
 - He can go home at once exactly when he isn't there and some run of steps, to either side, would get him there with the load that he has. It moves no balloon and costs no leap.
 - Any stone, ledge or roof is footing, if he fits on it and his feet aren't in a ledge, a roof, water or a thorn.
 - Wherever he walks or lands, his head and feet are inside the town's map.
-- The sum is 1, 2, 3 or 4 for each balloon in his hand, less 15 for himself and 1 for each balloon that he has sold.
+- The sum that decides whether he floats is 1, 2, 3 or 4 for each balloon in his hand, by its color, less 15 for himself and 1 for each balloon that he has sold.
 - A leap goes one cell at a time, and never into a wall. He moves down only while his weight is more than his lift. He moves up only if he jumped or set off lighter than air.
-- While he's lighter than air with no stone overhead he rises, and while he's heavier with no stone underfoot he sinks, by at least a row for every 24 ticks of the leap's clock after the first 40. If he jumped or set off lighter than air, he may be 8 rows behind that on the way down.
-- He goes sideways only the way that he leapt, or with the wind. So if he just drops in still air, his first move is up if he's light and down if he's heavy, and he stays put if he hovers or stone is in the way.
+- In a leap he keeps rising while he's lighter than air, and keeps sinking while he's heavier, unless stone is in the way. That's at least a row for every 24 ticks, after the first 40, where a tick is the time that he takes to cross a cell at top speed. If he jumped or set off lighter than air, his fall may lag by up to 8 rows.
+- He goes sideways only the way that he leapt, or with the wind.
+- If he just drops in still air, his first move is up if he's light and down if he's heavy, and he stays put if he hovers or stone is in the way.
 - A leap never goes on past the first footing or water that he meets.
 - Unless he sets off lighter than air, he gets at most 6 rows higher. If a thorn takes his spare lift on the way, he coasts up at most 9 more.
 - In a leap he loses a balloon exactly when he first touches a thorn and has one in hand, and it's his biggest. So each burst balloon is on a thorn that he passed, and no thorn takes two in one leap.
 - A child buys one balloon at most, of the color that they want, from beside them. The sale adds one coin and takes away that balloon's lift.
 - A tied balloon stays on its railing until he unties it from beside it.
 - He can let a balloon go exactly when he holds that color. Selling, tying, untying and letting go each move one balloon, and leave him where he is.
-- He's found to be short exactly when, of some color, fewer are held or tied than waiting children want.
+- He's found to be short of a color exactly when he has fewer of it, held or tied, than the waiting children want.
 - The score starts at 0, and goes up by one for each leap that's made. Nothing else in a day changes it.
 - The day is done exactly when he's home and every child has a balloon.
 
-These hold for every command that the player gives, apart from h and b.
+These hold for every command, which means any key in the table but h, b, ? and q.
 
-- Undo brings back the town, the day and its score, his facing, his aim and the picked color, as they were before the last change. A run of steps counts as one change, and never takes in a leap, a balloon's move or a trip home by g, which is a change of its own. No earlier change is forgotten, even by a restart.
+- Undo brings back the town, the day and its score, his facing, his aim and the picked color, as they were before the last change. No earlier change is forgotten, even by a restart.
+- A run of steps is undone as one change. A leap, a balloon's move and a trip home by g are each a change of their own. It's only tested that a run carries on when he stops to turn, aim or pick, and that it ends when b takes something back.
 - Restart gives the same town's morning, and the next town begins with its own.
-- Apart from those three, only a leap that's made changes the score. He moves only by a step to the side asked, by g, or by a leap to where the preview for his facing and aim said.
+- Apart from undo, restart and a change of town, only a leap that's made changes the score. He moves only by a step to the side asked, by g, or by a leap to where the preview for his facing and aim said.
 - Pressing g leaves him at home if he could walk there, and otherwise where he was. It keeps his facing, his aim and the picked color, and doesn't count as help.
 - Until the day is done, selling moves a balloon of the color that the child beside him wants, and tying, untying and letting go move one of the picked color, whenever that's possible. Walking, going home, aiming and picking never move a balloon.
 
@@ -71,8 +73,8 @@ These hold for hints.
 - Pressing b takes back exactly as many changes as it counts, brings back what undo would, and forgets no others. That it takes back no more than it must is only tested.
 - Until the day is done, h and b mark it as helped, and no earlier day. After that they only cut an animation short.
 - Undoing a move doesn't clear the help that was asked for after it. A restart or a new town begins without help, and undoing it gives back the earlier day's.
-- Until the day is done, a verdict is gone after the next command, and no other key gives one.
-- A hinted move stays while he aims or picks, or is refused a leap, a balloon's move or a trip home. Once the day changes it's gone, unless he took a step and one walk still gets him to it, with something left to do.
+- Only h and b say whether the day can be won. Until the day is done, their answer is gone after the next command.
+- A hinted move stays while he aims or picks, or is refused a leap, a balloon's move or a trip home. It goes when any command but a step changes the day. After a step it should stay just while one walk still gets him to it and there's something left to do, but working that out is only tested.
 
 These hold for the layout of every picture. Drawing the marks and the top line on the screen is only tested.
 
@@ -80,7 +82,8 @@ These hold for the layout of every picture. Drawing the marks and the top line o
 - There's exactly one mark for each balloon, in a cell of its own inside the map. When nothing is moving, it has the right shape.
 - No balloon is placed on his head or feet, a child, a waiting child's number, the ▼, the ! or the ◆.
 - The ◆ is placed on the end of the hinted walk, exactly when that covers neither him, a child, a waiting child's number, the ▼ nor the !.
-- The ▼ is placed where the leap lands. The ! is placed inside the map, and off him, the children and their numbers.
+- The ▼ is placed where the leap lands, even on a child. It isn't drawn if he'd land where he stands.
+- The ! is placed inside the map, and off him, the children and their numbers.
 
 ## What's checked as it runs
 The proofs cover the calls that return, and don't show that nothing panics. The game panics, and doesn't carry on, if a town's map is malformed or its home is out of sight, or if the picture has no free cell left for a mark. The tests meet none of those in the three towns.
