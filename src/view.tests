@@ -914,3 +914,41 @@ test "the help names g" {
   var player = Player()
   expect player.press("?").contains("g  go home")
 }
+
+const quit_question = "Press q again to quit. Nothing is saved."
+
+fn Player.quits_at(edit self, keys: Str) -> Bool {
+  _ = @press(keys)
+  @session.has_quit()
+}
+
+test "q in mid-leap lands him and asks, and only a second q in a row quits" {
+  var player = Player()
+  expect not player.quits_at("{right.repeat(12)} q")
+  expect player.hears("") == quit_question
+  expect player.state.animation is none and player.press("").contains("leaps 1,")
+  expect player.hears("1") == "This child wants green. Enter sells it, and then: 0 hovers."
+  expect player.hears("q") == quit_question and not player.session.has_quit()
+  expect player.quits_at("q")
+}
+
+test "q's question covers the hinted move, and leaves its ◆" {
+  var player = Player()
+  expect player.hears("{right.repeat(3)}hhq") == quit_question and player.press("").contains("◆")
+  expect player.hears("1") == "Walk 9 right, then leap right, aim long."
+  expect not player.quits_at("qz") and player.is_home()
+  expect player.quits_at("q")
+}
+
+test "one q quits if there's nothing to undo, in the help, and once the day is done" {
+  var player = Player()
+  expect not player.quits_at(each("", "{left}{up}2h", "{right}?", "{to_the_cellar}g"))
+  expect player.quits_at("q")
+}
+
+test "one q quits a day that's begun if the window is too small to ask" {
+  var player = Player()
+  _ = player.press(right)
+  player.session.resize(each((79, 24), (80, 23), (1, 1), (0, 0)))
+  expect player.quits_at("q")
+}
