@@ -952,3 +952,49 @@ test "one q quits a day that's begun if the window is too small to ask" {
   player.session.resize(each((79, 24), (80, 23), (1, 1), (0, 0)))
   expect player.quits_at("q")
 }
+
+fn player_after(round: Round, play: Play) -> Player {
+  var player = Player(round)
+  for (command, presses) in play {
+    for _ in 0..presses { player.state.obey(command) }
+  }
+
+  _ = player.render()
+  player
+}
+
+// Every key of a plain keyboard, whether or not the game uses it.
+fn every_key() -> List<Text> {
+  List.filled_by(95, at => "{Char(u8(32 + at))}")
+    + [up, down, left, right, "\r", "\t", "\x1b", "\x7f"].map(key => "{key}")
+}
+
+// h and b take a search, which is too slow for a drawn test. They have tests of their own.
+fn quick_keys() -> List<Text> {
+  every_key().filter(key => key.lower_ascii() is not "h" | "b")
+}
+
+test "no one key ends the game in a day that's begun" (round: Round, play: Play) {
+  state = player_after(round, play).state
+  if state.today == state.round.morning() or state.today.is_done() { return }
+
+  for key in quick_keys() {
+    var player = Player { ..Player(), state }
+    expect not player.quits_at(key)
+  }
+}
+
+test "a slip onto q changes nothing for a player who plays on" (round: Round, play: Play) {
+  var careful = Player(round), clumsy = Player(round)
+  for (command, presses) in play {
+    for _ in 0..presses {
+      careful.state.obey(command)
+      clumsy.state.obey(command)
+    }
+
+    expect clumsy.state == careful.state
+    if careful.state.today != careful.state.round.morning() and not careful.state.today.is_done() {
+      expect not clumsy.quits_at("q")
+    }
+  }
+}
