@@ -19,6 +19,7 @@
 12. **Pressing h costs me only the words "With help."** It doesn't change my day, score, facing, aim or color, or what undo takes back.
 13. **g costs me no leap,** and moves no balloon out of my hand or off a railing.
 14. **One z after g has taken me home gives me back just what I had,** where I had it.
+15. **One q never ends a day that I've begun,** while I'm playing it. If I play on, my day, score, facing, aim and color, and what undo takes back, are as they were.
 
 ## Other rules
 - A leap that would end in the open sky, in water or stuck in the air is refused, so he can't fall or be hurt.
@@ -37,13 +38,14 @@
 - He's told when he has lost a balloon that a child needs. He's never warned of a lost day in any other way, unless he asks.
 - Undo has no limit. It takes back a run of steps at once, and also takes back a restart or a change of town. Going home by g is a move of its own, which joins no run of steps. Turning, aiming and picking a color aren't undone by themselves, and nor is a restart of a day that's still as it began.
 - Any town can be chosen at any time, and nothing is saved between runs.
+- q first asks "Press q again to quit. Nothing is saved.", which cuts an animation short. Any other key that the game uses withdraws the question and does its usual job, and the rest leave it standing. q quits at once when the day is done, when there's nothing to undo, in the help and in a window that's too small. Ctrl-C never asks.
 - A command that's given during a leap skips the rest of its animation, and acts where he lands.
 - In a window under 80 by 24 the game waits, since a landing place could be off the screen.
 - Balloons aren't drawn as numbers, which would look like the children's. Without color, players go by the lines below the picture, and the help says so.
-- h gives a verdict: the fewest leaps that finish the day from here, and those plus the score, or else that it can't be won. It lasts until the next command.
+- h gives a verdict: the fewest leaps that finish the day from here, and those plus the score, or else that it can't be won. It lasts until the next command, or q.
 - h on a winning verdict gives the next move of a best route, which has the fewest leaps, and of those the fewest ties, unties and lettings go. A move is a walk in one direction, an action, or both. The walk's count leaves out the key that only turns him.
 - The move stays while he walks, turns, aims and picks, and its walk is counted afresh to the same cell. It goes when it's carried out or one walk no longer gets him there, and on any leap, balloon's move, trip home by g, undo, restart or change of town.
-- A refusal covers the move until the next command, which may be h. So do "There's nothing to undo." and b's verdict in a day that can be won. The ◆ stays meanwhile.
+- A refusal covers the move until the next command, which may be h. So do q's question, "There's nothing to undo." and b's verdict in a day that can be won. The ◆ stays meanwhile.
 - While there's walking left, ◆ marks the walk's end, unless it would cover him, a child, a waiting child's number, the ▼ or the !. Balloons make room for it.
 - In a lost day, b undoes just enough moves to reach a day that can be won, says how many, and gives the verdict. Otherwise it only gives the verdict.
 - Once h or b has been pressed in a day, its farewell ends "With help.", whatever is undone within that day. A restart or a new town begins without it, and undoing back into an earlier day finds it helped or not as it was left. That goes for a restart of a day that's as it began too, though undo doesn't stop at such a restart.

@@ -25,7 +25,8 @@ Every balloon is always in the picture: ● if it's held, tied or sold, ○ if i
 | h | Say whether the day can still be won, and in how many leaps. Press it again for the next move |
 | b | Go back to when the day could be won |
 | z, r, n | Undo, restart, or go to the next town |
-| ?, q | Help, or quit |
+| ? | Help |
+| q | Quit. Nothing is saved, so in a day that you've begun it asks you to press it again |
 
 Wind ‹ › pushes a big bunch hardest, and coins hold him against it. A thorn ✶ bursts his biggest balloon. Par is the number of leaps in the best route.
 

@@ -32,6 +32,7 @@ pub type Notice =
   | nothing_to_undo
   | winnable(route: List<Move>, taken_back: Size)
   | lost
+  | quit_question
 
 // What undo goes back to. `days` is how many days had been begun, so it says which day this is in.
 data Snapshot { round: Round, today: Day, facing: Side, aim: Aim, picked: Color, days: Days }
@@ -209,8 +210,9 @@ pub fn App.obey(edit self, command: Command) {
 
   claim if @past.size > old @past.size { @past[old @past.size].days == old @helped.size }
 
-  // A verdict lasts until the next command, and no command warns him that the day is lost.
-  claim if @notice is :winnable(_, _) | :lost {
+  // A verdict or q's question lasts until the next command, and no command warns him that the day
+  // is lost.
+  claim if @notice is :winnable(_, _) | :lost | :quit_question {
     @notice == old @notice and @today == old @today and @today.is_done()
   }
 
@@ -294,7 +296,10 @@ pub fn App.hint(edit self) {
       App { ..old self, animation: none, notice: @notice, next_move: @next_move, helped: @helped }
     }
 
-  claim if not @today.is_done() { @has_had_help_since(old self) }
+  claim if not @today.is_done() {
+    @has_had_help_since(old self) and @notice is not :quit_question
+  }
+
   claim if (old self).can_keep_its_promise() { @can_keep_its_promise() }
 
   if not @accept_question() or @notice is :lost { return }
@@ -342,6 +347,26 @@ pub fn App.go_back(edit self) {
     @obey(:undo)
     taken_back += 1
   }
+}
+
+// Returns true if the game should end. If that would throw any play away, it asks first.
+pub fn App.ask_to_quit(edit self) -> Bool {
+  claim result == (old @notice is :quit_question or @today.is_done() or @past.is_empty())
+
+  // The question costs him nothing, and doesn't even end a run of steps.
+  claim result or self == App { ..old self, notice: :quit_question, animation: none }
+
+  if @notice is :quit_question or @today.is_done() or @past.is_empty() { return true }
+  (@notice, @animation) = (:quit_question, none)
+  false
+}
+
+pub fn App.open_help(edit self) {
+  claim self == App { ..old self, is_reading_help: true, notice: @notice }
+  claim @notice == if old @notice is :quit_question { :nothing } else { old @notice }
+
+  @is_reading_help = true
+  if @notice is :quit_question { @notice = :nothing }
 }
 
 // The past is kept, so that a slip of the finger can be undone.

@@ -19,6 +19,14 @@ test "q quits, and the terminal is put back" {
   expect Stdout.out.contains("Market")
 }
 
+test "in a day that's begun, a second q quits, and Ctrl-C doesn't ask" {
+  run_as_written()
+  (keys, status) = each(("qq", 0), ("\x03", 130), ("q\x03", 130))
+  Stdin.after(1s, " \x1b[C")
+  Stdin.after(2s, keys)
+  expect main() == status and Terminal.mode is :normal
+}
+
 test "Ctrl-C isn't a success" {
   run_as_written()
   Stdin.after(1s, "\x03")

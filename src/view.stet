@@ -36,9 +36,9 @@ const bindings: List<(Key, Command)> = [
 
 // This runs again after every key or timer, so change the state only inside a handler.
 pub fn show(edit state: App) {
-  if ui.is_pressed(:char('q')) { ui.quit() }
   ui.with_size((columns, rows) => {
     if columns < screen_columns or rows < screen_rows {
+      if ui.is_pressed(:char('q')) { ui.quit() }
       return ui.text(
         "Please make the window at least {screen_columns} by {screen_rows}, or press q to quit."
       )
@@ -50,6 +50,7 @@ pub fn show(edit state: App) {
 
     if ui.is_pressed(:char('h')) { state.hint() }
     if ui.is_pressed(:char('b')) { state.go_back() }
+    if ui.is_pressed(:char('q')) and state.ask_to_quit() { ui.quit() }
 
     // Each picture has its own timer, since a longer period wouldn't delay a running one's next
     // beat.
@@ -61,7 +62,7 @@ pub fn show(edit state: App) {
       frame.put_frame((columns - screen_columns) / 2, (rows - screen_rows) / 2, screen(state))
     })
 
-    if ui.is_pressed(:char('?')) { state.is_reading_help = true }
+    if ui.is_pressed(:char('?')) { state.open_help() }
     if state.is_reading_help { help_dialog(edit state) }
   })
 }
@@ -73,7 +74,7 @@ fn help_dialog(edit state: App) {
       if ui.is_pressed(key) { state.is_reading_help = false }
     }
 
-    // A dialog takes every key, so this one has to be repeated here.
+    // A dialog takes every key, and this one covers the line where q would ask.
     if ui.is_pressed(:char('q')) { ui.quit() }
   })
 }
@@ -124,7 +125,7 @@ fn screen(state: App) -> Frame {
   }
 
   frame.put(1, town_rows + 3, if is_in_flight { "" } else { words.remark(state) }, Style {
-    bold: state.notice is :refused(_),
+    bold: state.notice is :refused(_) | :quit_question,
   })
 
   frame.put(1, town_rows + 4, key_line, Style { dim: true })

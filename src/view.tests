@@ -953,6 +953,23 @@ test "one q quits a day that's begun if the window is too small to ask" {
   expect player.quits_at("q")
 }
 
+test "h, b and ? withdraw q's question, and do what they would after a refusal" {
+  var refused = Player(), asked = Player()
+  (before, key) = (right + each("", "h", "hh"), each("h", "b", "? "))
+  _ = refused.press("{before}t{key}")
+  expect asked.hears("{before}q{key}") != quit_question
+  expect key == "? " or asked.state == refused.state
+  expect asked.hears("1") == refused.hears("1") and asked.state == refused.state
+  expect not asked.quits_at("q")
+}
+
+test "q's question stands through time and through a key that the game doesn't use" {
+  var player = Player()
+  expect player.hears("xq") == quit_question and player.press("").contains("○")
+  player.session.advance(1h)
+  expect player.hears("w") == quit_question and player.quits_at("q")
+}
+
 fn player_after(round: Round, play: Play) -> Player {
   var player = Player(round)
   for (command, presses) in play {

@@ -99,6 +99,7 @@ pub fn remark(state: App) -> Text {
     :winnable(route, 1) => "Took back 1 move. {promise(route, state.today)}"
     :winnable(route, count) => "Took back {count} moves. {promise(route, state.today)}"
     :lost => "The day can't be won from here. Press b to go back to when it could."
+    :quit_question => "Press q again to quit. Nothing is saved."
     :nothing if state.next_move is some(move) => directions(move, state.today.spot)
     :nothing => prompt(state.today)
   }

@@ -52,6 +52,7 @@ fn main() {
   wait_for(terminal, edit screen, "The Bell Tower")
   expect_answer(terminal, edit screen, "h", "in 17 more leaps, 17 in all.")
   expect_answer(terminal, edit screen, "1xb", "Took back 1 move.")
+  expect_answer(terminal, edit screen, "q", "Press q again to quit.")
   terminal.add("q".bytes)
 
   // Read to the end, since it can't end while the terminal's buffer is full.
