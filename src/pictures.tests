@@ -1,5 +1,6 @@
 // Reads marks back from a picture, as a player would see them.
-import extra/tui { Frame }
+import colors
+import extra/tui { Frame, Style }
 import ./scene
 import ./spot { Spot }
 import ./stock { Color }
@@ -21,4 +22,25 @@ pub fn balloons_in(frame: Frame, mark: Char, color: Color) -> List<Spot> {
   }
 
   spots
+}
+
+// How much light a color gives, from 0 to 1. `usual` is that of the terminal's own color.
+fn luminance(color: tui.Color, usual: F64) -> F64 {
+  if color is :usual { return usual }
+  :rgb(red, green, blue) = color else panic("each terminal has its own shade of {color}")
+  light = [red, green, blue].map(channel => colors.srgb_to_linear(F64(channel) / 255.0))
+  0.2126 * light[0] + 0.7152 * light[1] + 0.0722 * light[2]
+}
+
+// A terminal with black text on white, or with white text on black.
+pub table Paper | luminance: F64 {
+  white | 1.0
+  black | 0.0
+}
+
+// The ratio that WCAG defines, from 1 to 21. It's the same for text that's reversed.
+pub fn contrast(style: Style, paper: Paper) -> F64 {
+  text = luminance(style.color, usual: 1.0 - paper.luminance)
+  behind = luminance(style.background, usual: paper.luminance)
+  (max(text, behind) + 0.05) / (min(text, behind) + 0.05)
 }

@@ -1,6 +1,6 @@
 // A Session runs the view with no terminal.
 import ./animation { Animation }
-import ./pictures
+import ./pictures { Paper }
 import ./rounds { Round }
 import ./routes
 import ./spot { Spot }
@@ -1014,4 +1014,11 @@ test "a slip onto q changes nothing for a player who plays on" (round: Round, pl
       expect not clumsy.quits_at("q")
     }
   }
+}
+
+test "each number and balloon of In hand can be read on a white terminal" {
+  var player = Player(each(Round.all))
+  bunches = player.render().runs()[town_rows + 1].filter(run => run.text.contains("●"))
+  expect bunches.map(run => run.text[..1]).join("") == "1234"
+  for bunch in bunches { expect pictures.contrast(bunch.style, :white) >= 3.0 }
 }
