@@ -1,6 +1,6 @@
 // A Session runs the view with no terminal.
 import ./animation { Animation }
-import ./pictures { Paper }
+import ./pictures
 import ./rounds { Round }
 import ./routes
 import ./spot { Spot }
@@ -1021,4 +1021,30 @@ test "each number and balloon of In hand can be read on a white terminal" {
   bunches = player.render().runs()[town_rows + 1].filter(run => run.text.contains("●"))
   expect bunches.map(run => run.text[..1]).join("") == "1234"
   for bunch in bunches { expect pictures.contrast(bunch.style, :white) >= 3.0 }
+}
+
+fn expect_readable_on_any_terminal(frame: Frame) {
+  rows = frame.runs()
+  for run in rows[0] + rows[town_rows + 1..].join([]) {
+    on_white = pictures.contrast(run.style, :white)
+    expect on_white >= 4.5 and on_white == pictures.contrast(run.style, :black)
+  }
+}
+
+test "all text around the picture is as easy to read on white as on black" (
+  round: Round,
+  play: Play,
+) {
+  expect_readable_on_any_terminal(player_after(round, play).render())
+}
+
+test "it's as easy to read all along a winning route, and in the farewell" {
+  var guide = Player(), player = Player()
+  guide.follow_route()
+  for keys in guide.typed {
+    _ = player.press(keys)
+    expect_readable_on_any_terminal(player.render())
+  }
+
+  expect player.farewell().starts_with("Home")
 }
