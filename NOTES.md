@@ -41,6 +41,7 @@
 - q first asks "Press q again to quit. Nothing is saved.", which cuts an animation short. Any other key that the game uses withdraws the question and does its usual job, and the rest leave it standing. q quits at once when the day is done, when there's nothing to undo, in the help and in a window that's too small. Ctrl-C never asks.
 - A command that's given during a leap skips the rest of its animation, and acts where he lands.
 - In a window under 80 by 24 the game waits, since a landing place could be off the screen.
+- Colored text below the picture has a dark background of its own, so it reads the same on a white terminal as on a black one.
 - Balloons aren't drawn as numbers, which would look like the children's. Without color, players go by the lines below the picture, and the help says so.
 - h gives a verdict: the fewest leaps that finish the day from here, and those plus the score, or else that it can't be won. It lasts until the next command, or q.
 - h on a winning verdict gives the next move of a best route, which has the fewest leaps, and of those the fewest ties, unties and lettings go. A move is a walk in one direction, an action, or both. The walk's count leaves out the key that only turns him.

@@ -34,8 +34,8 @@ fn luminance(color: tui.Color, usual: F64) -> F64 {
 
 // A terminal with black text on white, or with white text on black.
 pub table Paper | luminance: F64 {
-  white | 1.0
-  black | 0.0
+  white         | 1.0
+  black         | 0.0
 }
 
 // The ratio that WCAG defines, from 1 to 21. It's the same for text that's reversed.

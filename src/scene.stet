@@ -42,6 +42,9 @@ table balloon_rgb(color: Color) -> Rgb {
 
 pub fn balloon_color(color: Color) -> tui.Color { to_color(balloon_rgb(color)) }
 
+// Colored text brings its own background, since the terminal's may be of any color.
+pub fn on_ink(color: tui.Color) -> Style { Style { color, background: to_color(ink) } }
+
 fn to_color(rgb: Rgb) -> tui.Color { :rgb(u8(rgb.0), u8(rgb.1), u8(rgb.2)) }
 
 fn blend(from: Rgb, to: Rgb, part: Int, whole: Int) -> Rgb {
@@ -105,8 +108,7 @@ fn Scene.put(self, edit frame: Frame, spot: Spot, mark: Str, rgb: Rgb) {
 // Draws dark text on a patch of color.
 fn put_badge(edit frame: Frame, spot: Spot, text: Str, rgb: Rgb) {
   frame.put(spot.column, spot.row, text, Style {
-    color: to_color(rgb),
-    background: to_color(ink),
+    ..on_ink(to_color(rgb)),
     bold: true,
     reverse: true,
   })

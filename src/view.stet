@@ -14,6 +14,11 @@ const town_rows = 19
 
 const key_line = "←→ walk  ↑↓ aim  Space leap  Enter sell  1-4 pick t tie u untie  h hint  ? help"
 
+// A terminal's own cyan, green and yellow can be dark, if its background is light.
+const cyan: tui.Color = :rgb(90, 225, 235)
+const green: tui.Color = :rgb(90, 235, 110)
+const yellow: tui.Color = :rgb(255, 225, 60)
+
 const bindings: List<(Key, Command)> = [
   (:left, :go(:left)),
   (:right, :go(:right)),
@@ -116,7 +121,7 @@ fn screen(state: App) -> Frame {
   put_right(edit frame, town_rows + 1, hand_line(now.stock, state.picked))
   if state.today.is_done() and not is_in_flight {
     frame.put(1, town_rows + 2, " {words.farewell(state)} ", Style {
-      color: :yellow,
+      ..scene.on_ink(yellow),
       bold: true,
       reverse: true,
     })
@@ -147,10 +152,10 @@ fn title_line(state: App) -> List<Run> {
 
 fn sum_line(carried: Stock) -> List<Run> {
   buoyancy = carried.buoyancy()
-  color: tui.Color = if buoyancy > 0 { :cyan } else if buoyancy == 0 { :green } else { :yellow }
+  color = if buoyancy > 0 { cyan } else if buoyancy == 0 { green } else { yellow }
   [
     Run { text: "{words.sum(carried)} " },
-    Run { text: words.motion(buoyancy), style: Style { color, bold: true } },
+    Run { text: words.motion(buoyancy), style: Style { ..scene.on_ink(color), bold: true } },
   ]
 }
 
@@ -162,11 +167,7 @@ fn hand_line(carried: Stock, picked: Color) -> List<Run> {
     (open, close) = if color == picked { ("[", "]") } else { (" ", " ") }
     bunch = "●".repeat(held.count(other => other == color))
     runs.push(Run { text: open })
-    runs.push(Run {
-      text: "{color.lift}{bunch}",
-      style: Style { color: scene.balloon_color(color) },
-    })
-
+    runs.push(Run { text: "{color.lift}{bunch}", style: scene.on_ink(scene.balloon_color(color)) })
     runs.push(Run { text: close })
   }
 
