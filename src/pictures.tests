@@ -1,6 +1,6 @@
 // Reads marks back from a picture, as a player would see them.
-import colors
-import extra/tui { Frame, Style }
+import colors { ColorSupport }
+import extra/tui { Frame, Run, Style }
 import ./scene
 import ./spot { Spot }
 import ./stock { Color }
@@ -22,6 +22,29 @@ pub fn balloons_in(frame: Frame, mark: Char, color: Color) -> List<Spot> {
   }
 
   spots
+}
+
+// The frame as a terminal with these colors shows it. It has a spare row, so that it won't scroll.
+pub fn on_terminal(frame: Frame, palette: ColorSupport) -> Frame {
+  var terminal = tui.Pane.new(80, 25, 0)
+  for runs in frame.runs() { _ = terminal.push("{tui.format_runs(runs, palette)}\r\n") }
+
+  terminal.frame(0)
+}
+
+// The plain and bright shades of a color, among 16. A blue balloon is so light that it's cyan.
+pub table shades_of(color: Color) -> List<tui.Color> {
+  :yellow => [:yellow, :numbered(11)]
+  :green  => [:green, :numbered(10)]
+  :blue   => [:blue, :numbered(12), :cyan, :numbered(14)]
+  :red    => [:red, :numbered(9)]
+}
+
+// What's behind each balloon of this color, in rows from a terminal with 16 colors.
+pub fn backgrounds_of(color: Color, rows: [List<Run>]) -> List<tui.Color> {
+  rows.join([]).filter(run => shades_of(color).has(run.style.color)).flat_map(run => {
+    List.filled(["●", "○", "ʃ"].sum(mark => run.text.count(mark)), run.style.background)
+  })
 }
 
 // How much light a color gives, from 0 to 1. `usual` is that of the terminal's own color.

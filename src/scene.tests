@@ -253,10 +253,8 @@ test "each balloon looks like the color that it's called" {
 
 // The marks that a terminal with these colors would draw in the color of their own background.
 fn invisible_marks(scene: Scene, palette: ColorSupport) -> Text {
-  var terminal = tui.Pane.new(80, 24, 0), marks = ""
-  for runs in painted(scene).runs() { _ = terminal.push("{tui.format_runs(runs, palette)}\r\n") }
-
-  for runs in terminal.frame(0).runs() {
+  var marks = ""
+  for runs in pictures.on_terminal(painted(scene), palette).runs() {
     for run in runs.filter(run => run.style.color == run.style.background) {
       for mark in run.text.chars {
         if mark != ' ' and not marks.contains("{mark}") { marks.push_char(mark) }

@@ -1048,3 +1048,12 @@ test "it's as easy to read all along a winning route, and in the farewell" {
 
   expect player.farewell().starts_with("Home")
 }
+
+test "with 16 colors, the morning's balloons aren't on a shade of their own color" {
+  (round, color, count) = each((Round.windy_quays, Color.red, 2), (:market_street, :yellow, 1))
+  var player = Player(round)
+  rows = pictures.on_terminal(player.render(), :ansi16).runs()
+  behind = pictures.backgrounds_of(color, rows[1..=town_rows])
+  expect behind.size == count
+  for background in behind { expect not pictures.shades_of(color).has(background) }
+}
