@@ -287,6 +287,27 @@ test "no mark vanishes into its background, at any time of day or with any numbe
   }
 }
 
+type Row = Int where 0 <= it < 19
+
+// In a leap he can be at any height, and the sky changes with each sale.
+test "with 16 colors, no balloon is on a shade of its own color, wherever it is" (
+  round: Round,
+  fates: [Fate; 7],
+  row: Row,
+) {
+  today = round.morning()
+  for column in 0..today.town.columns by 3 {
+    seller = Spot { column, row }
+    scene = Scene { town: today.town, seller, stock: stock_after(today, fates, seller) }
+    rows = pictures.on_terminal(painted(scene), :ansi16).runs()
+    for color in Color.all {
+      behind = pictures.backgrounds_of(color, rows)
+      expect behind.size == scene.stock.balloons.count(balloon => balloon.color == color)
+      for background in behind { expect not pictures.shades_of(color).has(background) }
+    }
+  }
+}
+
 test "dots show the path of a leap, and leave a ledge as it is" {
   var scene = courtyard_scene()
   (scene.seller, scene.stock) = (scene.town.children[0].spot, Stock.new([]))
