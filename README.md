@@ -5,7 +5,7 @@ A puzzle for the terminal. A balloon seller starts the morning so light that he 
     stet build
     tmp/main
 
-It needs a window of at least 80 by 24, and looks best with 24-bit color. Without color the balloons in the picture all look alike, so go by the lines below it.
+It needs a window of at least 80 by 24, and looks best with 24-bit color. With 16 colors, each balloon has black behind it, so none is drawn on the bright or plain shade of its own color. That's all that's promised of them, since terminals differ in their shades. Without color the balloons in the picture all look alike, so go by the lines below it.
 
 ## How to play
 A yellow balloon lifts 1, a green 2, a blue 3 and a red 4. He weighs 15, and a coin weighs 1. With more lift than weight he rises, with exactly as much he hovers, and with less he sinks. The number above a child ☺ is the balloon that they want.

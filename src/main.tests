@@ -2,6 +2,8 @@
 import sockets { FakeSignals }
 import system { FakeEnv, FakeLog, FakeStdin, FakeStdout }
 import unix { FakeTerminal }
+import extra/tui
+import ./pictures
 
 with Env = FakeEnv.new(),
   Log = FakeLog.new(),
@@ -25,6 +27,20 @@ test "in a day that's begun, a second q quits, and Ctrl-C doesn't ask" {
   Stdin.after(1s, " \x1b[C")
   Stdin.after(2s, keys)
   expect main() == status and Terminal.mode is :normal
+}
+
+test "a terminal with 16 colors gets its balloons on black" {
+  run_as_written()
+  Env.vars["TERM"] = "xterm"
+  Stdin.after(1s, " ")
+  Stdin.after(2s, "q")
+  expect main() == 0
+
+  // This is all that was drawn before the screen was put back.
+  (drawn, _) = Stdout.out.cut_bytes("\x1b[?1049l")
+  var terminal = tui.Pane.new(80, 24, 0)
+  _ = terminal.push(drawn)
+  expect pictures.backgrounds_of(:yellow, terminal.frame(0).runs()) == [:black, :black]
 }
 
 test "Ctrl-C isn't a success" {

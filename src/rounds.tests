@@ -86,7 +86,8 @@ test "the picture shows all that's on the map, and which way the wind blows" {
   round = each(Round.all)
   town = round.morning().town
   var frame = Frame.new((town.columns, town.cells.size))
-  Scene { town, seller: Spot { column: 0, row: -1 }, stock: Stock.new([]) }.paint(edit frame)
+  bare = Scene { town, seller: Spot { column: 0, row: -1 }, stock: Stock.new([]) }
+  bare.paint(edit frame, :true_color)
   shown = frame.text().lines().map(line => line.char_list())
 
   for row, line in map_of(round).lines() {

@@ -1,4 +1,5 @@
 // Paints the town and everyone in it. The frame's cells are the town's cells.
+import colors { ColorSupport }
 import extra/tui { Frame, Style }
 import ./flight { Flight }
 import ./layout { Area, Wish }
@@ -196,7 +197,7 @@ fn Scene.lay_out(self) -> Layout {
   Layout { leap_end, walk_end, balloons: @place_balloons(keep_clear) }
 }
 
-pub fn Scene.paint(self, edit frame: Frame) {
+pub fn Scene.paint(self, edit frame: Frame, palette: ColorSupport) {
   @paint_scenery(edit frame)
   if @preview is some(leap) { @paint_arc(edit frame, leap) }
   @paint_railings(edit frame)
@@ -210,8 +211,16 @@ pub fn Scene.paint(self, edit frame: Frame) {
   }
 
   if marks.walk_end is some(spot) { put_badge(edit frame, spot, "◆", chalk) }
-  for mark in marks.balloons {
-    @put(edit frame, mark.spot, "{mark.shape}", balloon_rgb(mark.balloon.color))
+  for mark in marks.balloons { @paint_balloon(edit frame, mark, palette) }
+}
+
+// With 16 colors, a wall or the sky can come out as a shade of the balloon's own color.
+fn Scene.paint_balloon(self, edit frame: Frame, mark: Mark, palette: ColorSupport) {
+  (spot, shape, rgb) = (mark.spot, "{mark.shape}", balloon_rgb(mark.balloon.color))
+  if palette is :ansi16 {
+    frame.put(spot.column, spot.row, shape, Style { ..on_ink(to_color(rgb)), bold: true })
+  } else {
+    @put(edit frame, spot, shape, rgb)
   }
 }
 

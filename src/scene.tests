@@ -1,4 +1,3 @@
-import colors { ColorSupport }
 import ./day { Day }
 import ./flight { Aim }
 import ./pictures
@@ -29,9 +28,9 @@ fn courtyard_scene() -> Scene {
   }
 }
 
-fn painted(scene: Scene) -> Frame {
+fn painted(scene: Scene, palette: ColorSupport = :true_color) -> Frame {
   var frame = Frame.new((scene.town.columns, scene.town.cells.size))
-  scene.paint(edit frame)
+  scene.paint(edit frame, palette)
   frame
 }
 
@@ -254,7 +253,7 @@ test "each balloon looks like the color that it's called" {
 // The marks that a terminal with these colors would draw in the color of their own background.
 fn invisible_marks(scene: Scene, palette: ColorSupport) -> Text {
   var marks = ""
-  for runs in pictures.on_terminal(painted(scene), palette).runs() {
+  for runs in pictures.on_terminal(painted(scene, palette), palette).runs() {
     for run in runs.filter(run => run.style.color == run.style.background) {
       for mark in run.text.chars {
         if mark != ' ' and not marks.contains("{mark}") { marks.push_char(mark) }
@@ -299,13 +298,21 @@ test "with 16 colors, no balloon is on a shade of its own color, wherever it is"
   for column in 0..today.town.columns by 3 {
     seller = Spot { column, row }
     scene = Scene { town: today.town, seller, stock: stock_after(today, fates, seller) }
-    rows = pictures.on_terminal(painted(scene), :ansi16).runs()
+    rows = pictures.on_terminal(painted(scene, :ansi16), :ansi16).runs()
     for color in Color.all {
       behind = pictures.backgrounds_of(color, rows)
       expect behind.size == scene.stock.balloons.count(balloon => balloon.color == color)
       for background in behind { expect not pictures.shades_of(color).has(background) }
     }
   }
+}
+
+test "with more than 16 colors, the scenery shows behind a balloon" {
+  bunch = painted(courtyard_scene(), each(:ansi256, :true_color))
+    .runs()
+    .join([])
+    .filter(run => run.text.contains("●"))
+  expect not bunch.is_empty() and bunch.all(run => run.style.background != to_color(ink))
 }
 
 test "dots show the path of a leap, and leave a ledge as it is" {

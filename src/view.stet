@@ -1,4 +1,5 @@
 // What the screen shows, and what each key does.
+import colors { ColorSupport }
 import extra/term_ui as ui
 import extra/tui { Frame, Key, Run, Style }
 import ./app { App, Command }
@@ -40,7 +41,7 @@ const bindings: List<(Key, Command)> = [
 ]
 
 // This runs again after every key or timer, so change the state only inside a handler.
-pub fn show(edit state: App) {
+pub fn show(edit state: App, palette: ColorSupport) {
   ui.with_size((columns, rows) => {
     if columns < screen_columns or rows < screen_rows {
       if ui.is_pressed(:char('q')) { ui.quit() }
@@ -64,7 +65,8 @@ pub fn show(edit state: App) {
     }
 
     ui.canvas((edit frame) => {
-      frame.put_frame((columns - screen_columns) / 2, (rows - screen_rows) / 2, screen(state))
+      shown = screen(state, palette)
+      frame.put_frame((columns - screen_columns) / 2, (rows - screen_rows) / 2, shown)
     })
 
     if ui.is_pressed(:char('?')) { state.open_help() }
@@ -106,12 +108,12 @@ fn scene_of(state: App) -> Scene {
   now
 }
 
-fn screen(state: App) -> Frame {
+fn screen(state: App, palette: ColorSupport) -> Frame {
   now = scene_of(state)
   is_in_flight = state.animation is some(:leaping(_, _))
 
   var picture = Frame.new((screen_columns, town_rows))
-  now.paint(edit picture)
+  now.paint(edit picture, palette)
 
   var frame = Frame.new((screen_columns, screen_rows))
   frame.put_row(1, 0, title_line(state))

@@ -11,7 +11,12 @@ const down = "\x1b[B"
 const right = "\x1b[C"
 const left = "\x1b[D"
 
-type Player { state: App, session: ui.Session, typed: List<Text> = [] }
+type Player {
+  state: App,
+  session: ui.Session,
+  typed: List<Text> = [],
+  palette: ColorSupport = :true_color,
+}
 
 fn Player.new(round: Round = :market_street, size: (Int, Int) = (80, 24)) -> Player {
   Player { state: App.new(round), session: ui.Session.new(size) }
@@ -25,7 +30,7 @@ fn Player.press(edit self, keys: Str) -> Text {
 }
 
 fn Player.render(edit self) -> Frame {
-  @session.render((edit provider) => with ui.View = edit provider { show(edit @state) })
+  @session.render((edit provider) => with ui.View = edit provider { show(edit @state, @palette) })
 }
 
 // Lets any animation run to its end, and returns the screen.
@@ -381,7 +386,7 @@ test "each leap from a winning route costs just the balloons that the screen war
         state.obey(if Int(state.aim) < Int(aim) { :aim_higher } else { :aim_lower })
       }
 
-      (warned, earlier) = (warned_colors(screen(state).text()), burst_colors(state))
+      (warned, earlier) = (warned_colors(screen(state, player.palette).text()), burst_colors(state))
       state.obey(:leap)
       expect burst_colors(state) == (earlier + warned).sorted()
       if not warned.is_empty() { costly_leaps += 1 }
@@ -1051,7 +1056,7 @@ test "it's as easy to read all along a winning route, and in the farewell" {
 
 test "with 16 colors, the morning's balloons aren't on a shade of their own color" {
   (round, color, count) = each((Round.windy_quays, Color.red, 2), (:market_street, :yellow, 1))
-  var player = Player(round)
+  var player = Player { ..Player(round), palette: :ansi16 }
   rows = pictures.on_terminal(player.render(), :ansi16).runs()
   behind = pictures.backgrounds_of(color, rows[1..=town_rows])
   expect behind.size == count
