@@ -1062,3 +1062,16 @@ test "with 16 colors, the morning's balloons aren't on a shade of their own colo
   expect behind.size == count
   for background in behind { expect not pictures.shades_of(color).has(background) }
 }
+
+test "the game can be played with Caps Lock on" {
+  var player = Player()
+  expect player.press("N{right.repeat(4)}4T").contains("held 6  tied 1")
+  expect player.state.round == :windy_quays and player.press("U").contains("held 7")
+  expect player.press("X").contains("held 6  tied 0  sold 0  lost 1")
+  expect player.press("Z").contains("held 7") and not player.is_home()
+  _ = player.press("G")
+  expect player.is_home()
+  expect player.hears("RH") == "The day can be won in 9 more leaps, 9 in all."
+  expect player.hears(each("B", "1B")) == "The day can be won in 9 more leaps, 9 in all."
+  expect player.hears("Q") == quit_question and player.quits_at("q")
+}
