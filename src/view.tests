@@ -1075,3 +1075,33 @@ test "the game can be played with Caps Lock on" {
   expect player.hears(each("B", "1B")) == "The day can be won in 9 more leaps, 9 in all."
   expect player.hears("Q") == quit_question and player.quits_at("q")
 }
+
+type Situation = playing | asked_to_quit | reading_help | window_too_small
+
+// The state, the screen and whether the game has ended, after one key.
+fn outcome_of(key: Str, state: App, situation: Situation) -> (App, Text, Bool) {
+  var player = Player { ..Player(), state }
+  match situation {
+    :playing => {}
+    :asked_to_quit => _ = player.state.ask_to_quit()
+    :reading_help => player.state.open_help()
+    :window_too_small => player.session.resize((40, 10))
+  }
+
+  text = player.press(key)
+  (player.state, text, player.session.has_quit())
+}
+
+test "a capital does just what its small letter does" (round: Round, play: Play, now: Situation) {
+  state = player_after(round, play).state
+  for key in quick_keys().filter(key => key.size == 1 and key[0] is 'A'..='Z') {
+    expect outcome_of(key, state, now) == outcome_of(key.lower_ascii(), state, now)
+  }
+}
+
+test "H and B do just what h and b do" {
+  var player = Player()
+  _ = player.press(each("", "h", "2xxx"))
+  (key, now) = (each("H", "B"), each(Situation.all))
+  expect outcome_of(key, player.state, now) == outcome_of(key.lower_ascii(), player.state, now)
+}
