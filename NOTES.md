@@ -20,6 +20,7 @@
 13. **g costs me no leap,** and moves no balloon out of my hand or off a railing.
 14. **One z after g has taken me home gives me back just what I had,** where I had it.
 15. **One q never ends a day that I've begun,** while I'm playing it. If I play on, my day, score, facing, aim and color, and what undo takes back, are as they were.
+16. **A capital does exactly what its small letter does,** in the help and in a small window too.
 
 ## Other rules
 - A leap that would end in the open sky, in water or stuck in the air is refused, so he can't fall or be hurt.

@@ -28,6 +28,8 @@ Every balloon is always in the picture: ● if it's held, tied or sold, ○ if i
 | ? | Help |
 | q | Quit. Nothing is saved, so in a day that you've begun it asks you to press it again |
 
+A capital does the same as its small letter, so Caps Lock doesn't matter.
+
 Wind ‹ › pushes a big bunch hardest, and coins hold him against it. A thorn ✶ bursts his biggest balloon. Par is the number of leaps in the best route.
 
 One leap can lose the day, and he isn't warned unless he's short of a color. A hint's move stays on show as he walks, and ◆ marks where the walk ends. Once you've pressed h or b in a day, its farewell ends "With help."

@@ -44,19 +44,19 @@ const bindings: List<(Key, Command)> = [
 pub fn show(edit state: App, palette: ColorSupport) {
   ui.with_size((columns, rows) => {
     if columns < screen_columns or rows < screen_rows {
-      if ui.is_pressed(:char('q')) { ui.quit() }
+      if is_pressed(:char('q')) { ui.quit() }
       return ui.text(
         "Please make the window at least {screen_columns} by {screen_rows}, or press q to quit."
       )
     }
 
     for (key, command) in bindings {
-      if ui.is_pressed(key) { state.obey(command) }
+      if is_pressed(key) { state.obey(command) }
     }
 
-    if ui.is_pressed(:char('h')) { state.hint() }
-    if ui.is_pressed(:char('b')) { state.go_back() }
-    if ui.is_pressed(:char('q')) and state.ask_to_quit() { ui.quit() }
+    if is_pressed(:char('h')) { state.hint() }
+    if is_pressed(:char('b')) { state.go_back() }
+    if is_pressed(:char('q')) and state.ask_to_quit() { ui.quit() }
 
     // Each picture has its own timer, since a longer period wouldn't delay a running one's next
     // beat.
@@ -69,20 +69,26 @@ pub fn show(edit state: App, palette: ColorSupport) {
       frame.put_frame((columns - screen_columns) / 2, (rows - screen_rows) / 2, shown)
     })
 
-    if ui.is_pressed(:char('?')) { state.open_help() }
+    if is_pressed(:char('?')) { state.open_help() }
     if state.is_reading_help { help_dialog(edit state) }
   })
+}
+
+// A letter counts in either case, since Caps Lock may be on.
+fn is_pressed(key: Key) -> Bool {
+  ui.is_pressed(key)
+    or (key is :char(letter) and letter is 'a'..='z' and ui.is_pressed(:char(letter.upper_ascii())))
 }
 
 fn help_dialog(edit state: App) {
   ui.dialog("help", "The Lightest Salesman", width: :fixed(70), () => {
     for line in words.help.lines() { ui.label(line) }
     for key in [Key.char(' '), :enter, :escape, :char('?')] {
-      if ui.is_pressed(key) { state.is_reading_help = false }
+      if is_pressed(key) { state.is_reading_help = false }
     }
 
     // A dialog takes every key, and this one covers the line where q would ask.
-    if ui.is_pressed(:char('q')) { ui.quit() }
+    if is_pressed(:char('q')) { ui.quit() }
   })
 }
 
