@@ -1105,3 +1105,33 @@ test "H and B do just what h and b do" {
   (key, now) = (each("H", "B"), each(Situation.all))
   expect outcome_of(key, player.state, now) == outcome_of(key.lower_ascii(), player.state, now)
 }
+
+const offer_of_g = "Everyone has a balloon. Press g to take him home."
+
+test "beside a railing, the reminder still offers g, whether or not anything is tied there" {
+  var player = Player()
+  expect player.hears(to_the_cellar + left.repeat(41)) == offer_of_g
+  expect player.hears("2t") == offer_of_g and player.press("").contains("held 1  tied 1")
+  _ = player.press("g")
+  expect player.farewell() == "Home, with 5 coins, in 4 leaps. That's par!"
+}
+
+test "a railing keeps its words while children are waiting" {
+  var player = Player()
+  expect player.hears("n{right.repeat(4)}")
+    == "A railing. Pick a color with 1 to 4, and t ties it here."
+}
+
+test "following the hints in the bell tower, he's offered g when the last leap lands" {
+  set_time_limit(240s)  // Each of some thirty moves takes a search.
+  var player = Player()
+  _ = player.press("nn")
+  while not player.state.today.waiting().is_empty() { player.do_as_told(player.hears("hh")) }
+
+  expect player.state.today.leaps == 13 and not player.hears("hh").contains("press g")
+  expect player.hears("g") == no_walk_home
+  while player.state.today.leaps < 17 { player.do_as_told(player.hears("hh")) }
+
+  _ = player.watch()
+  expect player.state.today.railing() is not none and player.hears("") == offer_of_g
+}
