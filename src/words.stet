@@ -136,8 +136,17 @@ fn action_name(action: Action) -> Text {
   }
 }
 
+// It tries the key's own action, so that it shares no mistake with the remarks.
+spec fn would_end_at_g(today: Day) -> Bool {
+  var later = copy today
+  later.go_home() catch _ { return false }
+  later.is_done()
+}
+
 // The most useful thing to know where he's standing.
 fn prompt(today: Day) -> Text {
+  claim (result == "Everyone has a balloon. Press g to take him home.") == would_end_at_g(today)
+
   if today.is_done() {
     return "Press n for the next town, r to try this one again, or q to quit."
   }
