@@ -1,8 +1,7 @@
 # Notes
 
 ## Open questions
-- Should g work where he can't walk home? The ticket names only the refusal at home. But a g that crossed gaps for free would win Market Street in 3 leaps and the bell tower in 13, and would win some days that h calls lost. That breaks rule 11, and the ticket's own case 6 still promises 4. So for now g is refused wherever walking wouldn't get him home. Allowing it would need new pars, and g in the hints' search.
-- What should the reminder say where g would be refused, as after the bell tower's last sale? For now it's still "Everyone has a balloon. Now get him home to ⌂.", and it offers g as soon as he can walk home.
+None.
 
 ## Rules that must always hold
 1. **No balloon vanishes.** Each one is in my hand, tied to a railing, sold to a child or lost where I can see it, and no new one appears.
@@ -21,6 +20,7 @@
 14. **One z after g has taken me home gives me back just what I had,** where I had it.
 15. **One q never ends a day that I've begun,** while I'm playing it. If I play on, my day, score, facing, aim and color, and what undo takes back, are as they were.
 16. **A capital does exactly what its small letter does,** in the help and in a small window too.
+17. **The remark offers g only where pressing it would end the day.**
 
 ## Other rules
 - A leap that would end in the open sky, in water or stuck in the air is refused, so he can't fall or be hurt.
@@ -31,6 +31,7 @@
 - He can walk whatever his buoyancy is, but never off an edge. He can go down a step only while he sinks. If the next column has footing both a step up and a step down, he goes up.
 - g takes him home at once if steps alone would get him there as he's loaded now, even if he'd have to turn back on the way. His facing, aim and color stay as they were, and it isn't help. Once the day is done it does nothing.
 - A refused g says why: he's home already, he's too light for steps down on the way, or there's no way to walk.
+- Once everyone is served and g would work, the reminder "Everyone has a balloon. Press g to take him home." takes the place of a railing's words, whether or not anything is tied there. Where g would be refused, a railing keeps its words, and elsewhere the reminder is "Everyone has a balloon. Now get him home to ⌂."
 - He can reach a child or a railing from its own cell, or from the next one on either side.
 - A railing holds any number of balloons. He needn't collect them, or sell any spares, to finish.
 - A balloon that's let go hangs at the top of the sky (○), and a burst one leaves a rag under its thorn (ʃ).

@@ -100,6 +100,14 @@ test "a walk to where he has to turn back is a move of its own, and goes when he
   expect state.hear_next_move() == "Walk 2 left, then sell."
 }
 
+test "a railing keeps its words when everyone is served, if he can't walk home from it" {
+  var state = app_in("\n\nH r  T\n###~##", [:red, :red, :red, :red, :red])
+  for command in [Command.go(:right), :sell, :go(:right), :aim_lower, :leap] { state.obey(command) }
+  expect state.today.waiting().is_empty() and words.remark(state).starts_with("A railing.")
+  for command in [Command.pick(:red), :tie] { state.obey(command) }
+  expect words.remark(state) == "Tied here: red."
+}
+
 test "the move goes when he takes a stair that doesn't lead back to it" {
   var state = app_in("\n\n\n   ==\nr  H ##\n#######", [:red])
   expect state.hear_next_move() == "Walk 2 left, then sell."

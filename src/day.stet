@@ -336,3 +336,8 @@ pub fn Day.is_done(self) -> Bool {
 
   @spot == @town.home and @waiting().is_empty()
 }
+
+// Everyone is served, and all that's left is to walk home.
+pub fn Day.has_only_walk_left(self) -> Bool {
+  @spot != @town.home and @waiting().is_empty() and @can_walk_home()
+}

@@ -151,6 +151,8 @@ fn prompt(today: Day) -> Text {
     return "Press n for the next town, r to try this one again, or q to quit."
   }
 
+  if today.has_only_walk_left() { return "Everyone has a balloon. Press g to take him home." }
+
   if today.shortage() is some(color) {
     return "There aren't enough {color.name} balloons left. Press z to undo, or r to restart."
   }
@@ -174,7 +176,6 @@ fn prompt(today: Day) -> Text {
   }
 
   if not today.waiting().is_empty() { return "" }
-  if today.can_walk_home() { return "Everyone has a balloon. Press g to take him home." }
   "Everyone has a balloon. Now get him home to ⌂."
 }
 
