@@ -1135,3 +1135,12 @@ test "following the hints in the bell tower, he's offered g when the last leap l
   _ = player.watch()
   expect player.state.today.railing() is not none and player.hears("") == offer_of_g
 }
+
+test "the hinted walk home offers g, with the same count and ◆" {
+  var player = Player()
+  expect player.hears("{to_the_cellar}hh") == "Walk 73 left, or press g."
+  expect player.hears(left.repeat(3)) == "Walk 71 left, or press g."
+  expect player.press("").contains("◆")
+  _ = player.press("g")
+  expect player.farewell() == "Home, with 5 coins, in 4 leaps. That's par! With help."
+}
