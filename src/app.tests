@@ -193,3 +193,26 @@ test "a move that's on show always begins a best route" (deeds: Deeds) {
     expect search.best_route(state.today).map(best => price_of(best)) == price_of([move] + rest)
   }
 }
+
+// The yard, just after the last sale of its best route.
+fn app_in_served_yard() -> App {
+  var today = app_in_yard().today, search = Search(today.town)
+  route = search.best_route(today) else panic("the yard can be won")
+  for move in route {
+    if today.waiting().is_empty() { break }
+    today = moves.after_move(today, move) else panic("he can't make it")
+  }
+
+  App { round: :market_street, today }
+}
+
+test "a hinted move names g exactly when g would end the day" (deeds: Deeds, is_served: Bool) {
+  var state = if is_served { app_in_served_yard() } else { app_in_yard() }
+  for deed in deeds {
+    if state.today.is_done() { return }
+    var gone_home = copy state
+    gone_home.obey(:go_home)
+    expect state.hear_next_move().lower_ascii().contains("press g") == gone_home.today.is_done()
+    state.obey(deed)
+  }
+}

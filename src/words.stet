@@ -90,6 +90,13 @@ fn excuse(refusal: Refusal) -> Text {
 }
 
 pub fn remark(state: App) -> Text {
+  // No remark offers g unless it would end the day. If it would, only a notice or a hinted action
+  // keeps the offer off the line.
+  claim if offers_g(result) { would_end_at_g(state.today) }
+  claim if would_end_at_g(state.today) and state.notice is :nothing {
+    offers_g(result) or (state.next_move is some(move) and move.action is not none)
+  }
+
   match state.notice {
     :advice => state.round.advice
     :refused(refusal) => excuse(refusal)
@@ -134,6 +141,11 @@ fn action_name(action: Action) -> Text {
     :leap(_, aim) if aim.across == 0 => "leap, aim {aim_name(aim)}"
     :leap(side, aim) => "leap {side.name}, aim {aim_name(aim)}"
   }
+}
+
+spec fn offers_g(remark: Str) -> Bool {
+  (remark.starts_with("Walk ") and remark.ends_with(", or press g."))
+    or remark == "Everyone has a balloon. Press g to take him home."
 }
 
 // It tries the key's own action, so that it shares no mistake with the remarks.
