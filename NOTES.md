@@ -46,7 +46,7 @@ None.
 - Colored text below the picture has a dark background of its own, so it reads the same on a white terminal as on a black one.
 - Balloons aren't drawn as numbers, which would look like the children's. Without color, players go by the lines below the picture, and the help says so.
 - h gives a verdict: the fewest leaps that finish the day from here, and those plus the score, or else that it can't be won. It lasts until the next command, or q.
-- h on a winning verdict gives the next move of a best route, which has the fewest leaps, and of those the fewest ties, unties and lettings go. A move is a walk in one direction, an action, or both. The walk's count leaves out the key that only turns him.
+- h on a winning verdict gives the next move of a best route, which has the fewest leaps, and of those the fewest ties, unties and lettings go. A move is a walk in one direction, an action, or both. The walk's count leaves out the key that only turns him. When everyone is served and g would work, a walk ends ", or press g."
 - The move stays while he walks, turns, aims and picks, and its walk is counted afresh to the same cell. It goes when it's carried out or one walk no longer gets him there, and on any leap, balloon's move, trip home by g, undo, restart or change of town.
 - A refusal covers the move until the next command, which may be h. So do q's question, "There's nothing to undo." and b's verdict in a day that can be won. The ◆ stays meanwhile.
 - While there's walking left, ◆ marks the walk's end, unless it would cover him, a child, a waiting child's number, the ▼ or the !. Balloons make room for it.

@@ -585,9 +585,10 @@ test "the key line names h, and the help names h and b" {
   expect player.press("?").contains("h  hint") and player.press("").contains("b  go back")
 }
 
-// Does what a hint says, going only by its words.
+// Does what a hint says, going only by its words. He walks even where g is offered.
 fn Player.do_as_told(edit self, hint: Str) {
-  for part in hint.lower_ascii().trim_suffix(".").split_text(", then ") {
+  move = hint.trim_suffix(".").trim_suffix(", or press g")
+  for part in move.lower_ascii().split_text(", then ") {
     match part.replace(",", "").words().list() {
       ["walk", steps, side] => {
         @face(Side.from_name(side) else panic("it isn't a side"))
@@ -633,12 +634,12 @@ test "a player who only makes the next move gets home at par, as he's promised a
 
 test "the walk home is counted afresh at each step, and the spare greens are kept" {
   var player = Player()
-  expect player.hears("{to_the_cellar}hh") == "Walk 73 left."
-  expect player.hears(left) == "Walk 73 left."
-  expect player.hears(left) == "Walk 72 left."
-  expect player.hears("h") == "Walk 72 left."
-  expect player.hears("{up}{down}3") == "Walk 72 left."
-  expect player.hears(right.repeat(2)) == "Walk 73 left."
+  expect player.hears("{to_the_cellar}hh") == "Walk 73 left, or press g."
+  expect player.hears(left) == "Walk 73 left, or press g."
+  expect player.hears(left) == "Walk 72 left, or press g."
+  expect player.hears("h") == "Walk 72 left, or press g."
+  expect player.hears("{up}{down}3") == "Walk 72 left, or press g."
+  expect player.hears(right.repeat(2)) == "Walk 73 left, or press g."
   expect player.hears(left.repeat(74)).starts_with("Press n for the next town")
 }
 

@@ -107,7 +107,8 @@ pub fn remark(state: App) -> Text {
     :winnable(route, count) => "Took back {count} moves. {promise(route, state.today)}"
     :lost => "The day can't be won from here. Press b to go back to when it could."
     :quit_question => "Press q again to quit. Nothing is saved."
-    :nothing if state.next_move is some(move) => directions(move, state.today.spot)
+    :nothing if state.next_move is some(move) =>
+      directions(move, state.today.spot, can_skip_walk: state.today.has_only_walk_left())
     :nothing => prompt(state.today)
   }
 }
@@ -124,10 +125,10 @@ fn promise(route: [Move], today: Day) -> Text {
 }
 
 // Each step takes him one column, whether or not it's on a stair.
-fn directions(move: Move, from: Spot) -> Text {
+fn directions(move: Move, from: Spot, can_skip_walk: Bool) -> Text {
   across = move.to.column - from.column
   walk = "Walk {across.abs()} {if across < 0 { "left" } else { "right" }}"
-  action = move.action else return "{walk}."
+  action = move.action else return if can_skip_walk { "{walk}, or press g." } else { "{walk}." }
   deed = action_name(action)
   if across == 0 { "{deed[..1].upper_ascii()}{deed[1..]}." } else { "{walk}, then {deed}." }
 }

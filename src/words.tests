@@ -1,5 +1,6 @@
 fn said(across: Int, action: Action?) -> Text {
-  directions(Move { to: Spot { column: 80 + across, row: 3 }, action }, Spot { column: 80, row: 5 })
+  move = Move { to: Spot { column: 80 + across, row: 3 }, action }
+  directions(move, Spot { column: 80, row: 5 }, can_skip_walk: false)
 }
 
 test said {
