@@ -79,6 +79,12 @@ These hold for hints.
 - Only h and b say whether the day can be won. Until the day is done, their answer is gone after the next command.
 - A hinted move stays while he aims or picks, or is refused a leap, a balloon's move or a trip home. It goes when any command but a step changes the day. After a step it should stay just while one walk still gets him to it and there's something left to do, but working that out is only tested.
 
+These hold for q and for the offer of g.
+
+- In play, q quits exactly when its question is on show, the day is done or there's nothing to undo. Otherwise it only asks, and cuts an animation short. The day, the score, his facing, his aim, the picked color, the hinted move and what undo takes back all stay as they were.
+- Until the day is done, any command, h, b or ? withdraws the question.
+- The remark is "Everyone has a balloon. Press g to take him home.", or a walk that ends "or press g.", only where g would end the day. Where it would, the remark is one of those two, unless the line has the day's opening advice, an answer to the last key or a hinted action.
+
 These hold for the layout of every picture. Drawing the marks and the top line on the screen is only tested.
 
 - When nothing is moving, the picture is laid out from the day's own town, spot and balloons, and until the day is done, its preview. The top line's held, tied, sold and lost are true counts of the balloons.
@@ -89,14 +95,17 @@ These hold for the layout of every picture. Drawing the marks and the top line o
 - The ! is placed inside the map, and off him, the children and their numbers.
 
 ## What's checked as it runs
-The proofs cover the calls that return, and don't show that nothing panics. The game panics, and doesn't carry on, if a town's map is malformed or its home is out of sight, or if the picture has no free cell left for a mark. The tests meet none of those in the three towns.
+The proofs cover the calls that return, and don't show that nothing panics. After a panic the game drops the key that caused it, says so on the last row, and carries on as it was before that key. A panic as it starts ends it. It panics if a town's map is malformed or its home is out of sight, or if the picture has no free cell left for a mark. The tests meet none of those in the three towns.
 
 Before he's told that the day can be won, the route is played to its end under the game's own rules. So there's a route that finishes with just the score that he's promised. The game panics if that check fails, if b finds that even the morning can't be won, or if a hint is asked for in a town with more than 4 railings, 32 children or 64 runs of level footing.
 
 ## What's only tested
 - That each town can be won in its par, by playing it with keys. The hints' search finds no shorter route.
 - That a hint's route is a best one, and that a day that's called lost can't be won. In small towns, drawn by hand and at random, the search agrees with a plain model that tries every key. In the three real ones, tests check its landings for every load, and its moves on a sample of days, against the rules.
-- That g never makes a day cheaper than the hints say, or wins one that they call lost, and that the reminder offers g only when it would work.
+- That g never makes a day cheaper than the hints say, or wins one that they call lost.
+- That a hinted move is just a walk wherever g would end the day, and that no other hint names g.
+- That one key never ends a day that's begun, since there's always something to undo in it, and that q quits at once in the help and in a small window.
+- That a capital does what its small letter does.
 - That following the hints gets him home in the leaps promised, that a move on show still begins a best route, and the words of each answer.
 - That an answer comes within two seconds. The longest search, from the bell tower's morning, takes about half a second and 60 MB.
 - Exactly how high, far and fast he goes within those limits, which aims are jumps, the wind's strength, and the words for a refusal.
@@ -104,7 +113,8 @@ Before he's told that the day can be won, the route is played to its end under t
 - Each town's morning, and the order of the towns. That includes reading the maps.
 - That the screen warns of just the balloons that a leap bursts.
 - That each town's map fits the picture, that the balloons look like their colors, and that the screen tells him when he's short of a color.
-- That no mark has the color of its own background, on a terminal with 16 colors or more.
+- That no mark has the color of its own background, on a terminal with 16 colors or more, and that with 16 no balloon is on a shade of its own color.
+- That with 24-bit color, the colored text below the picture has a contrast of at least 4.5 to 1, and the same on a white terminal as on a black one.
 - The screen, the animations and the keys. From every standing place in the three towns, tests look for his head and feet, the ▼ or the !, the children, and each balloon in its color and close to whoever has it. They try a sample of the places that the balloons could be in.
 
 ## The code
