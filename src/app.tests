@@ -1,16 +1,12 @@
 // Plays at random in the real towns.
+import ./plays { Play }
 import ./town { Town }
 import ./words
-
-type Presses = Int where 1 <= it <= 20
-
-// A key is held for a while, so that he gets somewhere.
-type Play = List<(Command, Presses)> where it.size <= 40
 
 test "a leap moves him only to the place that was shown" (round: Round, play: Play) {
   var state = App.new(round)
   for (command, presses) in play {
-    for _ in 0..presses { state.obey(command) }
+    plays.hold(edit state, command, presses)
     (shown, before) = (state.preview(), state.today)
     state.obey(:leap)
     if shown.ending is :landed and not before.is_done() {
@@ -26,11 +22,7 @@ test "a leap moves him only to the place that was shown" (round: Round, play: Pl
 }
 
 test "undo always leads back to the first morning" (round: Round, play: Play) {
-  var state = App.new(round)
-  for (command, presses) in play {
-    for _ in 0..presses { state.obey(command) }
-  }
-
+  var state = plays.app_after(round, play)
   state.obey(:undo)
   while state.notice is not :nothing_to_undo { state.obey(:undo) }
   expect state.round == round and state.today == round.morning()
@@ -126,14 +118,14 @@ fn can_be_won(today: Day) -> Bool {
 const yard = "\n     *\ny\n==\n\n\n H T  g\n#######  r\n###########"
 
 // Restart and a change of town would leave the yard.
-type Deed = Command where it is not :restart | :next_round
-type Deeds = List<Deed> where it.size <= 60
+type YardCommand = Command where it is not :restart | :next_round
+type YardPlay = List<YardCommand> where it.size <= 60
 
 fn app_in_yard() -> App { app_in(yard, [:yellow, :green, :red, :red, :red, :blue]) }
 
-test "b does what z does, until the day can be won" (deeds: Deeds) {
+test "b does what z does, until the day can be won" (play: YardPlay) {
   var state = app_in_yard()
-  for deed in deeds { state.obey(deed) }
+  for command in play { state.obey(command) }
   if state.today.is_done() { return }
 
   var undone = copy state, presses = 0
@@ -159,38 +151,34 @@ test "b takes back thousands of moves, and its answer still fits on the line" {
     == "Took back 12001 moves. The day can be won in 9 more leaps, 9 in all."
 }
 
-test "hints change nothing but the words, however they're mixed in" (deeds: Deeds, asks: [u8; 60]) {
+test "hints change nothing but the words, however they're mixed in" (
+  play: YardPlay,
+  asks: [u8; 60],
+) {
   var plain = app_in_yard(), asking = app_in_yard(), has_asked = false
-  for at, deed in deeds {
+  for at, command in play {
     for _ in 0..asks[at] % 3 {
       has_asked = has_asked or not asking.today.is_done()
       asking.hint()
     }
 
-    plain.obey(deed)
-    asking.obey(deed)
+    plain.obey(command)
+    asking.obey(command)
     expect asking.is_helped() == has_asked and not plain.is_helped()
     expect plain == App { ..asking, notice: plain.notice, next_move: none, helped: [false] }
   }
 }
 
-// The leaps, and then the ties, unties and lettings go.
-fn price_of(route: [Move]) -> (Int, Int) {
-  (
-    route.count(move => move.action is some(:leap(_, _))),
-    route.count(move => move.action is some(:tie(_) | :untie(_) | :let_go(_))),
-  )
-}
-
-test "a move that's on show always begins a best route" (deeds: Deeds) {
+test "a move that's on show always begins a best route" (play: YardPlay) {
   var state = app_in_yard(), search = Search(state.today.town)
-  for deed in deeds {
+  for command in play {
     if state.next_move is none { _ = state.hear_next_move() }
-    for _ in 0..if deed is :go(_) { 3 } else { 1 } { state.obey(deed) }
+    for _ in 0..if command is :go(_) { 3 } else { 1 } { state.obey(command) }
     move = state.next_move else continue
     later = moves.after_move(state.today, move) else panic("he can't make it")
     rest = search.best_route(later) else panic("it loses the day")
-    expect search.best_route(state.today).map(best => price_of(best)) == price_of([move] + rest)
+    expect search.best_route(state.today).map(best => moves.price_of(best))
+      == moves.price_of([move] + rest)
   }
 }
 
@@ -206,13 +194,13 @@ fn app_in_served_yard() -> App {
   App { round: :market_street, today }
 }
 
-test "a hinted move names g exactly when g would end the day" (deeds: Deeds, is_served: Bool) {
+test "a hinted move names g exactly when g would end the day" (play: YardPlay, is_served: Bool) {
   var state = if is_served { app_in_served_yard() } else { app_in_yard() }
-  for deed in deeds {
+  for command in play {
     if state.today.is_done() { return }
     var gone_home = copy state
     gone_home.obey(:go_home)
     expect state.hear_next_move().lower_ascii().contains("press g") == gone_home.today.is_done()
-    state.obey(deed)
+    state.obey(command)
   }
 }

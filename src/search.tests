@@ -1,12 +1,10 @@
 // Compares the search with a plain model, which tries every key on every day that can be reached.
 import random
+import ./moves { Price, price_of }
 import ./rounds { Round }
 import ./spot { Spot }
 import ./stock { Balloon }
 import ./town { Side }
-
-// Leaps, and then ties, unties and lettings go.
-type Price = (Int, Int)
 
 // Each day that one step or one action leads to, with its price.
 fn plain_sequels(today: Day) -> List<(Day, Price)> {
@@ -89,13 +87,6 @@ fn plain_prices(morning: Day) -> List<(Day, Price?)> {
   }
 
   List.filled_by(days.size, number => (days[number], prices[number]))
-}
-
-fn price_of(route: [Move]) -> Price {
-  (
-    route.count(move => move.action is some(:leap(_, _))),
-    route.count(move => move.action is some(:tie(_) | :untie(_) | :let_go(_))),
-  )
 }
 
 // The moves of a player who only asks for the next one, and makes it.

@@ -1,6 +1,7 @@
 // A Session runs the view with no terminal.
 import ./animation { Animation }
 import ./pictures
+import ./plays { Play }
 import ./rounds { Round }
 import ./routes
 import ./spot { Spot }
@@ -341,13 +342,10 @@ test "all seven balloons are seen at each point of a winning route" {
   expect player.state.today.is_done() and player.state.today.leaps == [4, 9, 17][Int(round)]
 }
 
-type Presses = Int where 1 <= it <= 20
-type Play = List<(Command, Presses)> where it.size <= 40
-
 test "the picture agrees with the top line and the aim line" (round: Round, play: Play) {
   var player = Player(round)
   for (command, presses) in play {
-    for _ in 0..presses { player.state.obey(command) }
+    plays.hold(edit player.state, command, presses)
     _ = player.press("")
     text = player.watch()
     [.., "held", held, "tied", tied, "sold", sold, "lost", lost] =
@@ -976,16 +974,6 @@ test "q's question stands through time and through a key that the game doesn't u
   expect player.hears("w") == quit_question and player.quits_at("q")
 }
 
-fn player_after(round: Round, play: Play) -> Player {
-  var player = Player(round)
-  for (command, presses) in play {
-    for _ in 0..presses { player.state.obey(command) }
-  }
-
-  _ = player.render()
-  player
-}
-
 // Every key of a plain keyboard, whether or not the game uses it.
 fn every_key() -> List<Text> {
   List.filled_by(95, at => "{Char(u8(32 + at))}")
@@ -998,7 +986,7 @@ fn quick_keys() -> List<Text> {
 }
 
 test "no one key ends the game in a day that's begun" (round: Round, play: Play) {
-  state = player_after(round, play).state
+  state = plays.app_after(round, play)
   if state.today == state.round.morning() or state.today.is_done() { return }
 
   for key in quick_keys() {
@@ -1010,11 +998,8 @@ test "no one key ends the game in a day that's begun" (round: Round, play: Play)
 test "a slip onto q changes nothing for a player who plays on" (round: Round, play: Play) {
   var careful = Player(round), clumsy = Player(round)
   for (command, presses) in play {
-    for _ in 0..presses {
-      careful.state.obey(command)
-      clumsy.state.obey(command)
-    }
-
+    plays.hold(edit careful.state, command, presses)
+    plays.hold(edit clumsy.state, command, presses)
     expect clumsy.state == careful.state
     if careful.state.today != careful.state.round.morning() and not careful.state.today.is_done() {
       expect not clumsy.quits_at("q")
@@ -1041,7 +1026,8 @@ test "all text around the picture is as easy to read on white as on black" (
   round: Round,
   play: Play,
 ) {
-  expect_readable_on_any_terminal(player_after(round, play).render())
+  var player = Player { ..Player(), state: plays.app_after(round, play) }
+  expect_readable_on_any_terminal(player.render())
 }
 
 test "it's as easy to read all along a winning route, and in the farewell" {
@@ -1094,7 +1080,7 @@ fn outcome_of(key: Str, state: App, situation: Situation) -> (App, Text, Bool) {
 }
 
 test "a capital does just what its small letter does" (round: Round, play: Play, now: Situation) {
-  state = player_after(round, play).state
+  state = plays.app_after(round, play)
   for key in quick_keys().filter(key => key.size == 1 and key[0] is 'A'..='Z') {
     expect outcome_of(key, state, now) == outcome_of(key.lower_ascii(), state, now)
   }
