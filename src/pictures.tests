@@ -5,14 +5,15 @@ import ./scene
 import ./spot { Spot }
 import ./stock { Color }
 
-// Where a balloon's mark is drawn in this color, in reading order.
-pub fn balloons_in(frame: Frame, mark: Char, color: Color) -> List<Spot> {
+// Where a mark is drawn, in reading order. With a color, it has to be in that balloon's color.
+pub fn spots_of(mark: Char, frame: Frame, color: Color? = none) -> List<Spot> {
+  wanted = color.map(balloon => scene.balloon_color(balloon))
   var spots = List<Spot>()
   for row, runs in frame.runs() {
     var column = 0
     for run in runs {
       for shown in run.text.chars {
-        if shown == mark and run.style.color == scene.balloon_color(color) {
+        if shown == mark and (wanted is none or wanted == run.style.color) {
           spots.push(Spot { column, row })
         }
 

@@ -5,7 +5,7 @@ import ./routes
 import ./scene { Scene }
 import ./spot { Spot }
 import ./stock { Color, Stock }
-import ./town { Side }
+import ./town { Side, standing_places }
 
 test "every round can be won, in its par" {
   round = each(Round.all)
@@ -36,14 +36,11 @@ test "he starts each morning light enough to rise, with a balloon for everyone" 
 // Walking never bursts a balloon, and he isn't asked which child or railing he means.
 test "no standing place touches a thorn, or is in reach of two children or two railings" {
   town = each(Round.all).morning().town
-  for row in 0..town.cells.size {
-    for column in 0..town.columns {
-      spot = Spot { column, row }
-      if not town.can_stand(spot) { continue }
-      expect town.thorn_touching(spot) is none
-      for things in [town.railings, town.children.map(child => child.spot)] {
-        expect things.count(thing => thing.row == row and (thing.column - column).abs() <= 1) <= 1
-      }
+  for spot in standing_places(town) {
+    expect town.thorn_touching(spot) is none
+    for things in [town.railings, town.children.map(child => child.spot)] {
+      level = things.filter(thing => thing.row == spot.row)
+      expect level.count(thing => (thing.column - spot.column).abs() <= 1) <= 1
     }
   }
 }
@@ -57,14 +54,10 @@ test "the thorn by the bell tower's bridge bursts one balloon, though he falls b
 
 test "a seller who sinks is never stuck in the air, wherever he leaps from" {
   (town, side, aim) = (each(Round.all).morning().town, each(Side.all), each(flight.Aim.all))
-  for row in 0..town.cells.size {
-    for column in 0..town.columns {
-      spot = Spot { column, row }
-      if not town.can_stand(spot) { continue }
-      for lift in 0..15 {
-        heavy = Stock.new(List.filled(lift, Color.yellow))
-        expect flight.plan(town, spot, heavy, side, aim).ending != :stranded
-      }
+  for spot in standing_places(town) {
+    for lift in 0..15 {
+      heavy = Stock.new(List.filled(lift, Color.yellow))
+      expect flight.plan(town, spot, heavy, side, aim).ending != :stranded
     }
   }
 }
@@ -99,6 +92,6 @@ test "the picture shows all that's on the map, and which way the wind blows" {
 
   expect shown[town.home.row - 1][town.home.column] == '⌂'
   for child in town.children {
-    expect pictures.balloons_in(frame, '☺', child.wants).has(child.spot)
+    expect pictures.spots_of('☺', frame, child.wants).has(child.spot)
   }
 }

@@ -1,9 +1,9 @@
 import ./day { Day }
 import ./flight { Aim }
-import ./pictures
+import ./pictures { spots_of }
 import ./rounds { Round }
 import ./stock { Place }
-import ./town { Side }
+import ./town { Side, standing_places }
 
 const courtyard = """
 
@@ -74,49 +74,26 @@ test "a leap with no landing place has a warning instead" {
 }
 
 // Every place that he might walk to or land on. Day's claims rule out the top row.
-fn standing_places(town: Town) -> List<Spot> {
-  var places = List<Spot>()
-  for row in 1..town.cells.size {
-    for column in 0..town.columns {
-      if town.can_stand(Spot { column, row }) { places.push(Spot { column, row }) }
-    }
-  }
-
-  places
-}
-
-fn spots_of(mark: Str, picture: Str) -> List<Spot> {
-  var spots = List<Spot>()
-  for row, line in picture.lines() {
-    pieces = line.split_text(mark).map(piece => piece.char_count())
-    var column = -1
-    for width in pieces[..pieces.size - 1] {
-      column += width + 1
-      spots.push(Spot { column, row })
-    }
-  }
-
-  spots
-}
+fn places_in_sight(town: Town) -> List<Spot> { standing_places(town).filter(spot => spot.row > 0) }
 
 // He's all there, and so is the one mark that says how his leap would end.
-fn expect_seller_and_his_aim(scene: Scene, shown: Str) {
-  expect spots_of("Λ", shown) == [scene.seller]
-  expect spots_of("☻", shown) == [Spot { ..scene.seller, row: scene.seller.row - 1 }]
+fn expect_seller_and_his_aim(scene: Scene, frame: Frame) {
+  expect spots_of('Λ', frame) == [scene.seller]
+  expect spots_of('☻', frame) == [Spot { ..scene.seller, row: scene.seller.row - 1 }]
 
   leap = scene.preview else panic("he isn't aiming")
   (lands, end) = (leap.ending is :landed, leap.end().spot)
   landing: List<Spot> = if lands and end != scene.seller { [end] } else { [] }
-  expect spots_of("▼", shown) == landing
-  expect shown.count("!") == if lands { 0 } else { 1 }
+  expect spots_of('▼', frame) == landing
+  expect frame.text().count("!") == if lands { 0 } else { 1 }
 }
 
 test "he and the end of his leap are seen from every standing place" {
   (town, side, aim) = (each(Round.all).morning().town, each(Side.all), each(Aim.all))
   stock = Stock.new([:red, :red, :red, each(:green, :blue, :red)])  // He sinks, hovers or rises.
-  for seller in standing_places(town) {
+  for seller in places_in_sight(town) {
     scene = Scene { town, seller, stock, preview: flight.plan(town, seller, stock, side, aim) }
-    expect_seller_and_his_aim(scene, picture(scene))
+    expect_seller_and_his_aim(scene, painted(scene))
   }
 }
 
@@ -183,7 +160,7 @@ fn expect_every_balloon(scene: Scene, frame: Frame) {
   expect ["●", "○", "ʃ"].sum(mark => shown.count(mark)) == balloons.size
   for balloon in balloons {
     mark = expected_mark(balloon.place)
-    spots = pictures.balloons_in(frame, mark, balloon.color)
+    spots = spots_of(mark, frame, balloon.color)
     expect spots.size == balloons.count(
       other => other.color == balloon.color and expected_mark(other.place) == mark
     )
@@ -212,14 +189,14 @@ fn expect_every_child(scene: Scene, shown: Str) {
 
 fn expect_nothing_hidden(round: Round, fates: [Fate], side: Side, aim: Aim) {
   today = round.morning()
-  for seller in standing_places(today.town) {
+  for seller in places_in_sight(today.town) {
     stock = stock_after(today, fates, seller)
     preview = flight.plan(today.town, seller, stock, side, aim)
     scene = Scene { town: today.town, seller, stock, preview }
     frame = painted(scene)
     expect_every_balloon(scene, frame)
     expect_every_child(scene, frame.text())
-    expect_seller_and_his_aim(scene, frame.text())
+    expect_seller_and_his_aim(scene, frame)
   }
 }
 
@@ -277,7 +254,7 @@ test "no mark vanishes into its background, at any time of day or with any numbe
     expect stock.hand_over(child.wants, :sold(child.spot))
   }
 
-  places = standing_places(today.town)
+  places = places_in_sight(today.town)
   for index in 0..places.size by 8 {
     preview = flight.plan(today.town, places[index], stock, :right, :long)
     walk_end = places[places.size - 1 - index]
@@ -324,7 +301,7 @@ test "dots show the path of a leap, and leave a ledge as it is" {
 
 test "the ◆ is on the end of a walk, unless that would cover someone, the ▼ or the !" {
   today = each(Round.all).morning()
-  (aim, places) = (each(Aim.long, :straight_up), standing_places(today.town))
+  (aim, places) = (each(Aim.long, :straight_up), places_in_sight(today.town))
   for index in 0..places.size by 16 {
     stock =
       stock_after(today, [:tied, :tied, :sold, :let_go(0), :burst, :held, :held], places[index])
@@ -334,16 +311,16 @@ test "the ◆ is on the end of a walk, unless that would cover someone, the ▼ 
 
     // Besides every sort of mark near him, these take in the children and their numbers.
     near = places.filter(spot => (spot.column - plain.seller.column).abs() <= 2)
-    marked = ["☻", "☺", "1", "▼", "!", "●"].flat_map(mark => spots_of(mark, picture(plain)))
+    marked = ['☻', '☺', '1', '▼', '!', '●'].flat_map(mark => spots_of(mark, painted(plain)))
     for end in near + marked {
       scene = Scene { ..plain, walk_end: end }
       frame = painted(scene)
       is_taken = without[end.row].get(end.column) is some('Λ' | '☻' | '☺' | '1'..='4' | '▼' | '!')
       expected: List<Spot> = if is_taken { [] } else { [end] }
-      expect spots_of("◆", frame.text()) == expected
+      expect spots_of('◆', frame) == expected
       expect_every_balloon(scene, frame)
       expect_every_child(scene, frame.text())
-      expect_seller_and_his_aim(scene, frame.text())
+      expect_seller_and_his_aim(scene, frame)
     }
   }
 }

@@ -1,3 +1,15 @@
+// Every cell that he could stand on, even in the top row, where his head would be out of sight.
+pub fn standing_places(town: Town) -> List<Spot> {
+  var places = List<Spot>()
+  for row in 0..town.cells.size {
+    for column in 0..town.columns {
+      if town.can_stand(Spot { column, row }) { places.push(Spot { column, row }) }
+    }
+  }
+
+  places
+}
+
 const yard = """
   ::::    *  >>
   :o:b

@@ -279,7 +279,7 @@ fn balloon_counts(text: Str) -> List<Int> {
 
 // The cells of the town that show this mark in this color.
 fn Player.sees(edit self, mark: Char, color: Color) -> List<Spot> {
-  pictures.balloons_in(@render(), mark, color)
+  pictures.spots_of(mark, @render(), color)
     .map(spot => Spot { ..spot, row: spot.row - 1 })
     .filter(spot => 0 <= spot.row < town_rows)
 }
