@@ -10,18 +10,19 @@ import ./town { Side, standing_places }
 test "every round can be won, in its par" {
   round = each(Round.all)
   var today = round.morning()
-  for (column, deed) in routes.route_for(round) {
+  for (column, planned) in routes.route_for(round) {
     expect not today.is_done()
     while today.spot.column != column {
       today.walk(if column < today.spot.column { :left } else { :right })
     }
 
-    match deed {
+    action = planned else continue
+    match action {
       :leap(side, aim) => _ = today.leap(side, aim)
       :sell => _ = today.sell()
       :tie(color) => today.tie(color)
       :untie(color) => today.untie(color)
-      :arrive => {}
+      :let_go(color) => today.let_go(color)
     }
   }
 

@@ -1,13 +1,9 @@
 // A winning route for each round, for other tests to follow.
-import ./flight { Aim }
+import ./moves { Action }
 import ./rounds { Round }
-import ./stock { Color }
-import ./town { Side }
 
-pub type Deed = leap(Side, Aim) | sell | tie(Color) | untie(Color) | arrive
-
-// Each stop is a column to walk to, and what to do there.
-pub fn route_for(round: Round) -> List<(Int, Deed)> {
+// Each stop is a column to walk to, and what to do there. At the last he only has to arrive.
+pub fn route_for(round: Round) -> List<(Int, Action?)> {
   match round {
     :market_street => [
       (15, :leap(:right, :long)),
@@ -19,7 +15,7 @@ pub fn route_for(round: Round) -> List<(Int, Deed)> {
       (71, :leap(:left, :long)),
       (40, :sell),
       (76, :sell),
-      (3, :arrive),
+      (3, none),
     ]
     :windy_quays => [
       (18, :tie(:red)),
@@ -40,7 +36,7 @@ pub fn route_for(round: Round) -> List<(Int, Deed)> {
       (28, :sell),
       (25, :leap(:left, :long)),
       (2, :sell),
-      (14, :arrive),
+      (14, none),
     ]
     :bell_tower => [
       (13, :tie(:red)),
@@ -68,7 +64,7 @@ pub fn route_for(round: Round) -> List<(Int, Deed)> {
       (37, :leap(:left, :long)),
       (12, :leap(:right, :high)),
       (14, :leap(:right, :high)),
-      (4, :arrive),
+      (4, none),
     ]
   }
 }

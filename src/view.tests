@@ -1,5 +1,6 @@
 // A Session runs the view with no terminal.
 import ./animation { Animation }
+import ./moves { Action }
 import ./pictures
 import ./plays { Play }
 import ./rounds { Round }
@@ -43,6 +44,73 @@ fn Player.watch(edit self) -> Text {
 fn Player.next_picture(edit self) -> Text {
   @session.advance(@session.next_timeout() else panic("nothing is moving"))
   @press("")
+}
+
+fn Player.face(edit self, side: Side) {
+  if @state.facing != side { _ = @press(arrow_for(side)) }
+}
+
+fn arrow_for(side: Side) -> Str {
+  if side is :left { left } else { right }
+}
+
+fn Player.walk(edit self, side: Side, steps: Int) {
+  if steps > 0 { @face(side) }
+  for _ in 0..steps { _ = @press(arrow_for(side)) }
+  expect @state.notice is not :refused(_)
+}
+
+fn Player.act(edit self, action: Action) {
+  if action is :leap(side, _) { @face(side) }
+  _ = @press(match action {
+    :leap(_, aim) => down.repeat(4) + up.repeat(Int(aim)) + " "
+    :sell => "\r"
+    :tie(color) => "{color.lift}t"
+    :untie(color) => "{color.lift}u"
+    :let_go(color) => "{color.lift}x"
+  })
+
+  expect @state.notice is not :refused(_)
+}
+
+fn Player.follow_route(edit self) {
+  for (column, planned) in routes.route_for(@state.round) {
+    distance = column - @state.today.spot.column
+    @walk(if distance < 0 { :left } else { :right }, distance.abs())
+    if planned is some(action) { @act(action) }
+  }
+}
+
+// The keys of a town's winning route, with an item for each turn, step or action.
+fn winning_keys(round: Round) -> List<Text> {
+  var guide = Player(round)
+  guide.follow_route()
+  guide.typed
+}
+
+// Does what a hint says, going only by its words. He walks even where g is offered.
+fn Player.do_as_told(edit self, hint: Str) {
+  move = hint.trim_suffix(".").trim_suffix(", or press g")
+  for part in move.lower_ascii().split_text(", then ") {
+    match part.replace(",", "").words().list() {
+      ["walk", steps, side] =>
+        @walk(side_named(side), steps.to_int() else panic("it isn't a number"))
+      ["leap", side, "aim", aim] => @act(:leap(side_named(side), aim_named(aim)))
+      ["leap", "aim", aim] => @act(:leap(@state.facing, aim_named(aim)))
+      ["sell"] => @act(:sell)
+      ["tie", color] => @act(:tie(color_named(color)))
+      ["untie", color] => @act(:untie(color_named(color)))
+      ["let", color, "go"] => @act(:let_go(color_named(color)))
+      else => panic("that isn't a move: {hint}")
+    }
+  }
+}
+
+fn side_named(word: Str) -> Side { Side.from_name(word) else panic("it isn't a side") }
+fn color_named(word: Str) -> Color { Color.from_name(word) else panic("it isn't a color") }
+
+fn aim_named(word: Str) -> Aim {
+  Aim.all[["drop", "glide", "long", "high", "up"].find(word) else panic("it isn't an aim")]
 }
 
 test "the morning's screen shows the sum and where he would land" {
@@ -150,36 +218,6 @@ test "restarting or changing town can be undone" {
   played = player.state.today
   expect player.press(each("r", "n")).contains("leaps 0")
   expect player.press("z").contains("Market Street") and player.state.today == played
-}
-
-fn Player.face(edit self, side: Side) {
-  if @state.facing != side {
-    _ = @press(if side is :left { left } else { right })
-  }
-}
-
-fn Player.follow_route(edit self) {
-  for (column, deed) in routes.route_for(@state.round) {
-    distance = column - @state.today.spot.column
-    if distance != 0 {
-      @face(if distance < 0 { :left } else { :right })
-    }
-
-    for _ in 0..distance.abs() {
-      _ = @press(if distance < 0 { left } else { right })
-    }
-
-    match deed {
-      :leap(side, aim) => {
-        @face(side)
-        _ = @press(down.repeat(4) + up.repeat(Int(aim)) + " ")
-      }
-      :sell => _ = @press("\r")
-      :tie(color) => _ = @press("{color.lift}t")
-      :untie(color) => _ = @press("{color.lift}u")
-      :arrive => {}
-    }
-  }
 }
 
 test "each town can be played to its end, where he stays until the next" {
@@ -332,9 +370,8 @@ test "his bunch makes room for a child on the balcony above" {
 
 test "all seven balloons are seen at each point of a winning route" {
   round = each(Round.all)
-  var guide = Player(round), player = Player(round)
-  guide.follow_route()
-  for keys in guide.typed {
+  var player = Player(round)
+  for keys in winning_keys(round) {
     _ = player.press(keys)
     expect balloon_counts(player.watch()).sum() == 7
   }
@@ -373,9 +410,8 @@ fn burst_colors(state: App) -> List<Text> {
 }
 
 test "each leap from a winning route costs just the balloons that the screen warned of" {
-  var guide = Player(:bell_tower), player = Player(:bell_tower), costly_leaps = 0
-  guide.follow_route()
-  for keys in guide.typed {
+  var player = Player(:bell_tower), costly_leaps = 0
+  for keys in winning_keys(:bell_tower) {
     _ = player.press(keys)
     _ = player.watch()  // Until he has landed, the screen is still about the last leap.
     for aim in Aim.all {
@@ -475,9 +511,8 @@ test "the first leap of the day is played for its full time" {
 
 test "every picture of a leap or an escaping balloon is shown for its own time" {
   round = each(Round.all)
-  var guide = Player(round), player = Player(round)
-  guide.follow_route()
-  for keys in ["x", "z"].map(key => "{key}") + guide.typed {
+  var player = Player(round)
+  for keys in ["x", "z"].map(key => "{key}") + winning_keys(round) {
     _ = player.press(keys)
     while player.state.animation is some(playing) {
       expect player.session.next_timeout() == max(playing.pause(), 1ms)  // No timer is shorter.
@@ -503,9 +538,8 @@ test "a drop into the water is refused, with the reason" {
 }
 
 test "he's sent home once everyone is served, and not before" {
-  var guide = Player(), player = Player(), reminders = 0
-  guide.follow_route()
-  for keys in guide.typed {
+  var player = Player(), reminders = 0
+  for keys in winning_keys(:market_street) {
     if player.press(keys).contains("Press g to take him home.") {
       expect player.state.today.waiting().is_empty()
       reminders += 1
@@ -582,39 +616,6 @@ test "the key line names h, and the help names h and b" {
   expect player.press("").contains("h hint  ? help")
   expect player.press("?").contains("h  hint") and player.press("").contains("b  go back")
 }
-
-// Does what a hint says, going only by its words. He walks even where g is offered.
-fn Player.do_as_told(edit self, hint: Str) {
-  move = hint.trim_suffix(".").trim_suffix(", or press g")
-  for part in move.lower_ascii().split_text(", then ") {
-    match part.replace(",", "").words().list() {
-      ["walk", steps, side] => {
-        @face(Side.from_name(side) else panic("it isn't a side"))
-        key = if side == "left" { left } else { right }
-        _ = @press(key.repeat(steps.to_int() else panic("it isn't a number")))
-      }
-      ["leap", side, "aim", aim] => {
-        @face(Side.from_name(side) else panic("it isn't a side"))
-        @leap_with(aim)
-      }
-      ["leap", "aim", aim] => @leap_with(aim)
-      ["sell"] => _ = @press("\r")
-      ["tie", color] => _ = @press("{key_for(color)}t")
-      ["untie", color] => _ = @press("{key_for(color)}u")
-      ["let", color, "go"] => _ = @press("{key_for(color)}x")
-      else => panic("that isn't a move: {hint}")
-    }
-
-    expect @state.notice is not :refused(_)
-  }
-}
-
-fn Player.leap_with(edit self, aim: Str) {
-  presses = ["drop", "glide", "long", "high", "up"].find(aim) else panic("it isn't an aim")
-  _ = @press(down.repeat(4) + up.repeat(presses) + " ")
-}
-
-fn key_for(color: Str) -> Int { (Color.from_name(color) else panic("it isn't a color")).lift }
 
 test "a player who only makes the next move gets home at par, as he's promised all the way" {
   set_time_limit(240s)  // Each of some thirty moves takes a search.
@@ -873,9 +874,8 @@ test "g says so if he's only too light for the steps on the way" {
 
 test "g at any point of a winning route saves none of its leaps" {
   round = each(Round.all)
-  var guide = Player(round), player = Player(round)
-  guide.follow_route()
-  for keys in guide.typed {
+  var player = Player(round)
+  for keys in winning_keys(round) {
     _ = player.press(keys)
     var state = copy player.state
     state.obey(:go_home)
@@ -897,9 +897,8 @@ test "g does nothing while the help is open" {
 }
 
 test "the reminder offers g only once it would take him home" {
-  var guide = Player(:bell_tower), player = Player(:bell_tower), reminders = List<Text>()
-  guide.follow_route()
-  for keys in guide.typed {
+  var player = Player(:bell_tower), reminders = List<Text>()
+  for keys in winning_keys(:bell_tower) {
     remark = player.hears(keys)
     if not remark.starts_with("Everyone has a balloon.") { continue }
     var state = copy player.state
@@ -1031,9 +1030,8 @@ test "all text around the picture is as easy to read on white as on black" (
 }
 
 test "it's as easy to read all along a winning route, and in the farewell" {
-  var guide = Player(), player = Player()
-  guide.follow_route()
-  for keys in guide.typed {
+  var player = Player()
+  for keys in winning_keys(:market_street) {
     _ = player.press(keys)
     expect_readable_on_any_terminal(player.render())
   }
