@@ -11,7 +11,16 @@ import ./words
 // The whole town is always in view, so that no landing place is off the screen.
 const screen_columns = 80
 const screen_rows = 24
-const town_rows = 19
+pub const picture_rows = 19
+
+// The screen's lines, from the top. The sum shares its line with the balloons in his hand, and the
+// farewell takes the aim's.
+pub const title_row = 0
+pub const picture_row = title_row + 1
+pub const sum_row = picture_row + picture_rows
+pub const aim_row = sum_row + 1
+pub const remark_row = aim_row + 1
+const key_row = remark_row + 1
 
 const key_line = "←→ walk  ↑↓ aim  Space leap  Enter sell  1-4 pick t tie u untie  h hint  ? help"
 
@@ -118,30 +127,30 @@ fn screen(state: App, palette: ColorSupport) -> Frame {
   now = scene_of(state)
   is_in_flight = state.animation is some(:leaping(_, _))
 
-  var picture = Frame.new((screen_columns, town_rows))
+  var picture = Frame.new((screen_columns, picture_rows))
   now.paint(edit picture, palette)
 
   var frame = Frame.new((screen_columns, screen_rows))
-  frame.put_row(1, 0, title_line(state))
-  put_right(edit frame, 0, [Run { text: words.ledger(now.stock) }])
-  frame.put_frame(0, 1, picture)
-  frame.put_row(1, town_rows + 1, sum_line(now.stock))
-  put_right(edit frame, town_rows + 1, hand_line(now.stock, state.picked))
+  frame.put_row(1, title_row, title_line(state))
+  put_right(edit frame, title_row, [Run { text: words.ledger(now.stock) }])
+  frame.put_frame(0, picture_row, picture)
+  frame.put_row(1, sum_row, sum_line(now.stock))
+  put_right(edit frame, sum_row, hand_line(now.stock, state.picked))
   if state.today.is_done() and not is_in_flight {
-    frame.put(1, town_rows + 2, " {words.farewell(state)} ", Style {
+    frame.put(1, aim_row, " {words.farewell(state)} ", Style {
       ..scene.on_ink(yellow),
       bold: true,
       reverse: true,
     })
   } else {
-    frame.put_row(1, town_rows + 2, aim_line(state, now))
+    frame.put_row(1, aim_row, aim_line(state, now))
   }
 
-  frame.put(1, town_rows + 3, if is_in_flight { "" } else { words.remark(state) }, Style {
+  frame.put(1, remark_row, if is_in_flight { "" } else { words.remark(state) }, Style {
     bold: state.notice is :refused(_) | :quit_question,
   })
 
-  frame.put(1, town_rows + 4, key_line, Style { dim: true })
+  frame.put(1, key_row, key_line, Style { dim: true })
   frame
 }
 

@@ -121,6 +121,21 @@ test "the morning's screen shows the sum and where he would land" {
   expect text.contains("He lands at ▼.") and text.contains(Round.market_street.advice)
 }
 
+// The other tests find a line by its name, so they'd pass with the lines in any order.
+test "each line is on its own row" {
+  var player = Player()
+  lines = player.press("").lines()
+  (row, start) = each(
+    (0, " Market Street"),
+    (20, " Lift 18"),
+    (21, " Aim →"),
+    (22, " Serve the high places"),
+    (23, " ←→ walk"),
+  )
+
+  expect lines[row].starts_with(start)
+}
+
 test "he turns before he walks" {
   var player = Player()
   _ = player.press(left)
@@ -142,7 +157,7 @@ test "he lands on the cell that was marked" {
   marked = player.press(right.repeat(12)).lines()
   _ = player.press(" ")
   landed = player.state.today.spot
-  expect landed.row == 6 and marked[landed.row + 1].char_list()[landed.column] == '▼'
+  expect landed.row == 6 and marked[picture_row + landed.row].char_list()[landed.column] == '▼'
 }
 
 test "a leap into the open sky is refused, with the reason" {
@@ -273,7 +288,7 @@ test "a wasted leap counts against par" {
 }
 
 // The picture of the town, without the lines above and below it.
-fn picture_in(text: Str) -> Text { text.lines()[1..=town_rows].join("\n") }
+fn picture_in(text: Str) -> Text { text.lines()[picture_row..sum_row].join("\n") }
 
 fn shows_seller(text: Str) -> Bool { ["☻", "Λ"].all(mark => picture_in(text).count(mark) == 1) }
 
@@ -318,8 +333,8 @@ fn balloon_counts(text: Str) -> List<Int> {
 // The cells of the town that show this mark in this color.
 fn Player.sees(edit self, mark: Char, color: Color) -> List<Spot> {
   pictures.spots_of(mark, @render(), color)
-    .map(spot => Spot { ..spot, row: spot.row - 1 })
-    .filter(spot => 0 <= spot.row < town_rows)
+    .map(spot => Spot { ..spot, row: spot.row - picture_row })
+    .filter(spot => 0 <= spot.row < picture_rows)
 }
 
 test "a balloon that's let go on a high roof is seen beside his bunch" {
@@ -386,7 +401,7 @@ test "the picture agrees with the top line and the aim line" (round: Round, play
     _ = player.press("")
     text = player.watch()
     [.., "held", held, "tied", tied, "sold", sold, "lost", lost] =
-      text.lines()[0].words().list() else panic("the top line has no ledger")
+      text.lines()[title_row].words().list() else panic("the top line has no ledger")
     counts = balloon_counts(text)
     expect counts[0] == [held, tied, sold].sum(word => word.to_int() else panic("not a number"))
     expect counts[1] + counts[2] == lost.to_int()
@@ -450,7 +465,7 @@ test "in mid-leap a balloon is whole until he reaches the thorn, and the ▼ sta
 // The proofs keep everything inside the map, so all of the map has to be on the screen.
 test "every town's map is exactly the size of the picture" {
   town = each(Round.all).morning().town
-  expect (town.columns, town.cells.size) == (screen_columns, town_rows)
+  expect (town.columns, town.cells.size) == (screen_columns, picture_rows)
 }
 
 test "a bigger window shows the whole screen, in its middle" {
@@ -527,7 +542,7 @@ test "the aim line shows which way he faces, and marks just his aim" {
   var player = Player()
   expect player.press(key + down.repeat(4) + up.repeat(presses)).contains("Aim {arrow}")
 
-  marked = player.render().runs()[town_rows + 2].filter(run => run.style.reverse)
+  marked = player.render().runs()[aim_row].filter(run => run.style.reverse)
   expect marked.map(run => run.text.trim()) == [name]
 }
 
@@ -550,9 +565,9 @@ test "he's sent home once everyone is served, and not before" {
 }
 
 // Returns the remark line after these keys are typed.
-fn Player.hears(edit self, keys: Str) -> Text { @press(keys).lines()[town_rows + 3].trim() }
+fn Player.hears(edit self, keys: Str) -> Text { @press(keys).lines()[remark_row].trim() }
 
-fn Player.farewell(edit self) -> Text { @watch().lines()[town_rows + 2].trim() }
+fn Player.farewell(edit self) -> Text { @watch().lines()[aim_row].trim() }
 
 // Plays Market Street from its morning with no hints, and returns the farewell.
 fn Player.win_at_par(edit self) -> Text {
@@ -1008,14 +1023,14 @@ test "a slip onto q changes nothing for a player who plays on" (round: Round, pl
 
 test "each number and balloon of In hand can be read on a white terminal" {
   var player = Player(each(Round.all))
-  bunches = player.render().runs()[town_rows + 1].filter(run => run.text.contains("●"))
+  bunches = player.render().runs()[sum_row].filter(run => run.text.contains("●"))
   expect bunches.map(run => run.text[..1]).join("") == "1234"
   for bunch in bunches { expect pictures.contrast(bunch.style, :white) >= 3.0 }
 }
 
 fn expect_readable_on_any_terminal(frame: Frame) {
   rows = frame.runs()
-  for run in rows[0] + rows[town_rows + 1..].join([]) {
+  for run in rows[title_row] + rows[sum_row..].join([]) {
     on_white = pictures.contrast(run.style, :white)
     expect on_white >= 4.5 and on_white == pictures.contrast(run.style, :black)
   }
@@ -1043,7 +1058,7 @@ test "with 16 colors, the morning's balloons aren't on a shade of their own colo
   (round, color, count) = each((Round.windy_quays, Color.red, 2), (:market_street, :yellow, 1))
   var player = Player { ..Player(round), palette: :ansi16 }
   rows = pictures.on_terminal(player.render(), :ansi16).runs()
-  behind = pictures.backgrounds_of(color, rows[1..=town_rows])
+  behind = pictures.backgrounds_of(color, rows[picture_row..sum_row])
   expect behind.size == count
   for background in behind { expect not pictures.shades_of(color).has(background) }
 }
