@@ -1,117 +1,14 @@
-// A Session runs the view with no terminal.
 import ./animation { Animation }
-import ./moves { Action }
 import ./pictures
+import ./playing/keys {
+  down, left, quick_keys, right, to_the_cellar, to_the_first_child, to_the_tower, up,
+}
+import ./playing/player { Player, picture_in, winning_keys }
+import ./playing/remarks { lost_day, no_walk_home, offer_of_g, quit_question }
 import ./plays { Play }
 import ./rounds { Round }
-import ./routes
 import ./spot { Spot }
-import ./town { Side, Town }
-
-const up = "\x1b[A"
-const down = "\x1b[B"
-const right = "\x1b[C"
-const left = "\x1b[D"
-
-type Player {
-  state: App,
-  session: ui.Session,
-  typed: List<Text> = [],
-  palette: ColorSupport = :true_color,
-}
-
-fn Player.new(round: Round = :market_street, size: (Int, Int) = (80, 24)) -> Player {
-  Player { state: App.new(round), session: ui.Session.new(size) }
-}
-
-// Returns the text on the screen after these keys are typed.
-fn Player.press(edit self, keys: Str) -> Text {
-  @typed.push(keys)
-  @session.send_keys(keys)
-  @render().text()
-}
-
-fn Player.render(edit self) -> Frame {
-  @session.render((edit provider) => with ui.View = edit provider { show(edit @state, @palette) })
-}
-
-// Lets any animation run to its end, and returns the screen.
-fn Player.watch(edit self) -> Text {
-  while @state.animation is not none { _ = @next_picture() }
-  @press("")
-}
-
-fn Player.next_picture(edit self) -> Text {
-  @session.advance(@session.next_timeout() else panic("nothing is moving"))
-  @press("")
-}
-
-fn Player.face(edit self, side: Side) {
-  if @state.facing != side { _ = @press(arrow_for(side)) }
-}
-
-fn arrow_for(side: Side) -> Str {
-  if side is :left { left } else { right }
-}
-
-fn Player.walk(edit self, side: Side, steps: Int) {
-  if steps > 0 { @face(side) }
-  for _ in 0..steps { _ = @press(arrow_for(side)) }
-  expect @state.notice is not :refused(_)
-}
-
-fn Player.act(edit self, action: Action) {
-  if action is :leap(side, _) { @face(side) }
-  _ = @press(match action {
-    :leap(_, aim) => down.repeat(4) + up.repeat(Int(aim)) + " "
-    :sell => "\r"
-    :tie(color) => "{color.lift}t"
-    :untie(color) => "{color.lift}u"
-    :let_go(color) => "{color.lift}x"
-  })
-
-  expect @state.notice is not :refused(_)
-}
-
-fn Player.follow_route(edit self) {
-  for (column, planned) in routes.route_for(@state.round) {
-    distance = column - @state.today.spot.column
-    @walk(if distance < 0 { :left } else { :right }, distance.abs())
-    if planned is some(action) { @act(action) }
-  }
-}
-
-// The keys of a town's winning route, with an item for each turn, step or action.
-fn winning_keys(round: Round) -> List<Text> {
-  var guide = Player(round)
-  guide.follow_route()
-  guide.typed
-}
-
-// Does what a hint says, going only by its words. He walks even where g is offered.
-fn Player.do_as_told(edit self, hint: Str) {
-  move = hint.trim_suffix(".").trim_suffix(", or press g")
-  for part in move.lower_ascii().split_text(", then ") {
-    match part.replace(",", "").words().list() {
-      ["walk", steps, side] =>
-        @walk(side_named(side), steps.to_int() else panic("it isn't a number"))
-      ["leap", side, "aim", aim] => @act(:leap(side_named(side), aim_named(aim)))
-      ["leap", "aim", aim] => @act(:leap(@state.facing, aim_named(aim)))
-      ["sell"] => @act(:sell)
-      ["tie", color] => @act(:tie(color_named(color)))
-      ["untie", color] => @act(:untie(color_named(color)))
-      ["let", color, "go"] => @act(:let_go(color_named(color)))
-      else => panic("that isn't a move: {hint}")
-    }
-  }
-}
-
-fn side_named(word: Str) -> Side { Side.from_name(word) else panic("it isn't a side") }
-fn color_named(word: Str) -> Color { Color.from_name(word) else panic("it isn't a color") }
-
-fn aim_named(word: Str) -> Aim {
-  Aim.all[["drop", "glide", "long", "high", "up"].find(word) else panic("it isn't an aim")]
-}
+import ./town { Town }
 
 test "the morning's screen shows the sum and where he would land" {
   var player = Player()
@@ -287,9 +184,6 @@ test "a wasted leap counts against par" {
   expect player.press("").contains("Home, with 5 coins, in 5 leaps. Par is 4.")
 }
 
-// The picture of the town, without the lines above and below it.
-fn picture_in(text: Str) -> Text { text.lines()[picture_row..sum_row].join("\n") }
-
 fn shows_seller(text: Str) -> Bool { ["☻", "Λ"].all(mark => picture_in(text).count(mark) == 1) }
 
 test "a leap to the very top of the bell tower is refused, with the reason" {
@@ -303,9 +197,6 @@ test "a leap to the very top of the bell tower is refused, with the reason" {
   expect player.state.today == before and shows_seller(text)
   expect text.contains("He'd land out of sight. He stays put")
 }
-
-// From the first town, these make a sale in the bell tower's, and glide to the tower.
-const to_the_tower: List<Str> = ["n", "n", right, up, " ", down, down, "\r", right, right, " "]
 
 test "he can't walk up the bell tower and out of the picture" {
   var player = Player()
@@ -328,13 +219,6 @@ test "the warning doesn't hide his head when he's at the top of the picture" {
 // How many ●, ○ and ʃ there are in the picture.
 fn balloon_counts(text: Str) -> List<Int> {
   ["●", "○", "ʃ"].map(mark => picture_in(text).count(mark))
-}
-
-// The cells of the town that show this mark in this color.
-fn Player.sees(edit self, mark: Char, color: Color) -> List<Spot> {
-  pictures.spots_of(mark, @render(), color)
-    .map(spot => Spot { ..spot, row: spot.row - picture_row })
-    .filter(spot => 0 <= spot.row < picture_rows)
 }
 
 test "a balloon that's let go on a high roof is seen beside his bunch" {
@@ -564,29 +448,6 @@ test "he's sent home once everyone is served, and not before" {
   expect reminders > 0
 }
 
-// Returns the remark line after these keys are typed.
-fn Player.hears(edit self, keys: Str) -> Text { @press(keys).lines()[remark_row].trim() }
-
-fn Player.farewell(edit self) -> Text { @watch().lines()[aim_row].trim() }
-
-// Plays Market Street from its morning with no hints, and returns the farewell.
-fn Player.win_at_par(edit self) -> Text {
-  @face(:right)
-  _ = @press(to_the_cellar + left.repeat(74))
-  @farewell()
-}
-
-const lost_day = "The day can't be won from here. Press b to go back to when it could."
-
-// These serve everyone in Market Street at par, and leave him in the cellar.
-const to_the_cellar = [
-  right.repeat(12) + " " + left.repeat(2) + "\r",
-  right.repeat(3) + down + " " + right.repeat(3) + "\r",
-  right.repeat(3) + up + " " + right.repeat(5) + "\r",
-  left.repeat(3) + " " + left.repeat(6) + "\r",
-  right.repeat(37) + "\r",
-].join("")
-
 test "each morning can be won in its par" {
   var player = Player()
   expect player.hears("h") == "The day can be won in 4 more leaps, 4 in all."
@@ -656,9 +517,6 @@ test "the walk home is counted afresh at each step, and the spare greens are kep
   expect player.hears(right.repeat(2)) == "Walk 73 left, or press g."
   expect player.hears(left.repeat(74)).starts_with("Press n for the next town")
 }
-
-// He has landed by the first child, who's the next to be served.
-const to_the_first_child = right.repeat(12) + " " + left
 
 test "the move stays when he walks past its end, and goes when it's carried out" {
   var player = Player()
@@ -796,11 +654,9 @@ test "the help says how to tell balloons apart without color" {
   expect player.press("?").contains("Without color, tell balloons apart by the lines below")
 }
 
-fn Player.is_home(self) -> Bool { @state.today.spot == @state.today.town.home }
-
 test "g after the last sale ends the day, and z puts him back in the cellar" {
   var player = Player()
-  expect player.hears("{to_the_cellar}1") == "Everyone has a balloon. Press g to take him home."
+  expect player.hears("{to_the_cellar}1") == offer_of_g
   in_cellar = player.state.today
   text = player.press("g")
   expect player.state.animation is none and text.contains("held 2  tied 0  sold 5")
@@ -868,8 +724,6 @@ test "b counts g as one move" {
     == "Took back 3 moves. The day can be won in 6 more leaps, 6 in all."
 }
 
-const no_walk_home = "He can't walk home from here. He'd have to leap."
-
 test "a refused g only covers the hinted move, and doesn't break a run of steps" {
   var player = Player()
   _ = player.press("{right.repeat(12)} ")
@@ -922,22 +776,12 @@ test "the reminder offers g only once it would take him home" {
     reminders.push_unique(remark)
   }
 
-  expect reminders == [
-    "Everyone has a balloon. Now get him home to ⌂.",
-    "Everyone has a balloon. Press g to take him home.",
-  ]
+  expect reminders == ["Everyone has a balloon. Now get him home to ⌂.", offer_of_g]
 }
 
 test "the help names g" {
   var player = Player()
   expect player.press("?").contains("g  go home")
-}
-
-const quit_question = "Press q again to quit. Nothing is saved."
-
-fn Player.quits_at(edit self, keys: Str) -> Bool {
-  _ = @press(keys)
-  @session.has_quit()
 }
 
 test "q in mid-leap lands him and asks, and only a second q in a row quits" {
@@ -988,23 +832,12 @@ test "q's question stands through time and through a key that the game doesn't u
   expect player.hears("w") == quit_question and player.quits_at("q")
 }
 
-// Every key of a plain keyboard, whether or not the game uses it.
-fn every_key() -> List<Text> {
-  List.filled_by(95, at => "{Char(u8(32 + at))}")
-    + [up, down, left, right, "\r", "\t", "\x1b", "\x7f"].map(key => "{key}")
-}
-
-// h and b take a search, which is too slow for a drawn test. They have tests of their own.
-fn quick_keys() -> List<Text> {
-  every_key().filter(key => key.lower_ascii() is not "h" | "b")
-}
-
 test "no one key ends the game in a day that's begun" (round: Round, play: Play) {
   state = plays.app_after(round, play)
   if state.today == state.round.morning() or state.today.is_done() { return }
 
   for key in quick_keys() {
-    var player = Player { ..Player(), state }
+    var player = Player.of(state)
     expect not player.quits_at(key)
   }
 }
@@ -1040,7 +873,7 @@ test "all text around the picture is as easy to read on white as on black" (
   round: Round,
   play: Play,
 ) {
-  var player = Player { ..Player(), state: plays.app_after(round, play) }
+  var player = Player.of(plays.app_after(round, play))
   expect_readable_on_any_terminal(player.render())
 }
 
@@ -1056,7 +889,8 @@ test "it's as easy to read all along a winning route, and in the farewell" {
 
 test "with 16 colors, the morning's balloons aren't on a shade of their own color" {
   (round, color, count) = each((Round.windy_quays, Color.red, 2), (:market_street, :yellow, 1))
-  var player = Player { ..Player(round), palette: :ansi16 }
+  var player = Player(round)
+  player.palette = :ansi16
   rows = pictures.on_terminal(player.render(), :ansi16).runs()
   behind = pictures.backgrounds_of(color, rows[picture_row..sum_row])
   expect behind.size == count
@@ -1080,7 +914,7 @@ type Situation = playing | asked_to_quit | reading_help | window_too_small
 
 // The state, the screen and whether the game has ended, after one key.
 fn outcome_of(key: Str, state: App, situation: Situation) -> (App, Text, Bool) {
-  var player = Player { ..Player(), state }
+  var player = Player.of(state)
   match situation {
     :playing => {}
     :asked_to_quit => _ = player.state.ask_to_quit()
@@ -1105,8 +939,6 @@ test "H and B do just what h and b do" {
   (key, now) = (each("H", "B"), each(Situation.all))
   expect outcome_of(key, player.state, now) == outcome_of(key.lower_ascii(), player.state, now)
 }
-
-const offer_of_g = "Everyone has a balloon. Press g to take him home."
 
 test "beside a railing, the reminder still offers g, whether or not anything is tied there" {
   var player = Player()
