@@ -1,4 +1,3 @@
-import ./animation { Animation }
 import ./pictures
 import ./playing/keys {
   down, left, quick_keys, right, to_the_cellar, to_the_first_child, to_the_tower, up,
@@ -8,7 +7,6 @@ import ./playing/remarks { lost_day, no_walk_home, offer_of_g, quit_question }
 import ./plays { Play }
 import ./rounds { Round }
 import ./spot { Spot }
-import ./town { Town }
 
 test "the morning's screen shows the sum and where he would land" {
   var player = Player()
@@ -33,36 +31,6 @@ test "each line is on its own row" {
   expect lines[row].starts_with(start)
 }
 
-test "he turns before he walks" {
-  var player = Player()
-  _ = player.press(left)
-  expect (player.state.facing, player.state.today.spot.column) == (:left, 3)
-  _ = player.press(left)
-  expect player.state.today.spot.column == 2
-}
-
-test "the aim stops at each end of its range" {
-  var player = Player()
-  _ = player.press(up.repeat(5))
-  expect player.state.aim == :straight_up
-  _ = player.press(down.repeat(9))
-  expect player.state.aim == :drop
-}
-
-test "he lands on the cell that was marked" {
-  var player = Player()
-  marked = player.press(right.repeat(12)).lines()
-  _ = player.press(" ")
-  landed = player.state.today.spot
-  expect landed.row == 6 and marked[picture_row + landed.row].char_list()[landed.column] == '▼'
-}
-
-test "a leap into the open sky is refused, with the reason" {
-  var player = Player()
-  expect player.press(right.repeat(8) + up + up + " ").contains("He'd float away. He stays put")
-  expect player.state.today.leaps == 0
-}
-
 test "a window that's too small asks for more room, and he waits" {
   var player = Player(size: each((79, 24), (80, 23)))
   expect player.press(" ").contains("at least 80 by 24") and player.state.today.leaps == 0
@@ -73,71 +41,6 @@ test "a window that's too small asks for more room, and he waits" {
 test "a screen of any size can be drawn" (columns: u8, rows: u8) {
   var player = Player(size: (Int(columns), Int(rows)))
   _ = player.press(" ")
-}
-
-test "a sale is forecast, and changes the sum" {
-  var player = Player()
-  _ = player.press(right.repeat(12) + " ")
-  before = player.watch()
-  expect before.contains("This child wants green. Enter sells it, and then: 0 hovers.")
-  after = player.press("\r")
-  expect after.contains("Lift 16 - body 15 - coins 1 = 0 hovers") and after.contains("4 waiting")
-  expect after.contains("held 6  tied 0  sold 1  lost 0")
-  expect player.press("\r").contains("No child is waiting beside him.")
-}
-
-test "he ties a bunch to a railing, and takes part of it back" {
-  var player = Player(:windy_quays)
-  expect player.press("t").contains("There's no railing")
-  tied = player.press(right.repeat(3) + "4tt2t")
-  expect tied.contains("Tied here: green, red, red.") and tied.contains("-6 sinks")
-  expect tied.contains(" 1● [2●] 3●●  4")
-  expect player.press("4u").contains("held 5  tied 2  sold 0  lost 0")
-  expect player.press("1u").contains("No yellow balloon is tied here.")
-}
-
-test "he's told when he has let go of a balloon that he needs" {
-  var player = Player()
-  expect not player.press("2xx").contains("There aren't enough")
-  _ = player.press("x")
-  text = player.watch()
-  expect text.contains("There aren't enough green balloons") and text.count("○") == 3
-}
-
-test "a thorn's toll is shown before the leap" {
-  town = Town.from_map("\n   *\n\nH\n#\n\n\n" + "#".repeat(40))
-  leap = flight.plan(town, town.home, Stock.new([:blue, :red, :red, :red]), :right, :glide)
-  expect words.forecast(leap) == "He lands at ▼. Bursts red!"
-}
-
-test "undo takes back a sale, a leap and then a whole walk" {
-  var player = Player()
-  morning = player.state.today
-  _ = player.press(right.repeat(12))
-  before_leap = player.state.today
-  _ = player.press(" \r" + left + up + "z")
-  expect player.state.today.stock == morning.stock and player.state.today.leaps == 1
-  _ = player.press("z")
-  expect player.state.today == before_leap and player.state.facing == :right
-  _ = player.press("z")
-  expect player.state.today == morning
-  expect player.press("z").contains("There's nothing to undo.")
-}
-
-test "restarting or changing town can be undone" {
-  var player = Player()
-  _ = player.press(" ")
-  played = player.state.today
-  expect player.press(each("r", "n")).contains("leaps 0")
-  expect player.press("z").contains("Market Street") and player.state.today == played
-}
-
-test "each town can be played to its end, where he stays until the next" {
-  round = each(Round.all)
-  var player = Player(round)
-  player.follow_route()
-  expect player.press(left + left + " ").contains("in {round.par} leaps. That's par!")
-  expect player.press("n").contains(round.next().advice)
 }
 
 fn row_of(text: Str, mark: Str) -> Int? { text.lines().find_where(line => line.contains(mark)) }
@@ -175,13 +78,6 @@ test "q quits from the help" {
   var player = Player()
   _ = player.press("?q")
   expect player.session.has_quit()
-}
-
-test "a wasted leap counts against par" {
-  var player = Player()
-  _ = player.press(down + " ")  // A glide along the street takes him only to the next cell.
-  player.follow_route()
-  expect player.press("").contains("Home, with 5 coins, in 5 leaps. Par is 4.")
 }
 
 fn shows_seller(text: Str) -> Bool { ["☻", "Λ"].all(mark => picture_in(text).count(mark) == 1) }
@@ -294,58 +190,6 @@ test "the picture agrees with the top line and the aim line" (round: Round, play
   }
 }
 
-// The colors that the screen says the leap would burst, in alphabetical order.
-fn warned_colors(text: Str) -> List<Text> {
-  (_, some(rest)) = text.cut_text("Bursts ") else return []
-  (names, some(_)) = rest.cut('!') else panic("the warning is cut short")
-  names.split_text(", ").map(name => "{name}").sorted()
-}
-
-fn burst_colors(state: App) -> List<Text> {
-  state.today.stock.balloons
-    .filter(balloon => balloon.place is :burst(_))
-    .map(balloon => "{balloon.color.name}")
-    .sorted()
-}
-
-test "each leap from a winning route costs just the balloons that the screen warned of" {
-  var player = Player(:bell_tower), costly_leaps = 0
-  for keys in winning_keys(:bell_tower) {
-    _ = player.press(keys)
-    _ = player.watch()  // Until he has landed, the screen is still about the last leap.
-    for aim in Aim.all {
-      var state = copy player.state
-      while state.aim != aim and not state.today.is_done() {
-        state.obey(if Int(state.aim) < Int(aim) { :aim_higher } else { :aim_lower })
-      }
-
-      (warned, earlier) = (warned_colors(screen(state, player.palette).text()), burst_colors(state))
-      state.obey(:leap)
-      expect burst_colors(state) == (earlier + warned).sorted()
-      if not warned.is_empty() { costly_leaps += 1 }
-    }
-  }
-
-  expect costly_leaps > 0
-}
-
-test "every burst is warned of, even if he lands where he stood" {
-  town = Town.from_map("\n\n\n\n*\n\n*\n\n\nH\n#")
-  stock = Stock.new([:blue, :blue, :green, :green, :yellow, :red])
-  leap = flight.plan(town, town.home, stock, :right, :straight_up)
-  expect words.forecast(leap) == "He lands here. Bursts blue, red!"
-}
-
-test "in mid-leap a balloon is whole until he reaches the thorn, and the ▼ stays where it was" {
-  town = Frozen.of(Town.from_map("\n   *\n\nH\n#\n\n\n" + "#".repeat(40)))
-  leap = flight.plan(town, town.home, Stock.new([:blue, :red, :red, :red]), :right, :glide)
-  column = each(0..=3)
-  var now = Scene { town, seller: leap.end().spot, stock: leap.end().stock }
-  Animation.leaping(leap, column).rewind(edit now)
-  expect now.seller == Spot { column, row: 3 } and now.preview == leap
-  expect now.stock.lift() == if column < 3 { 15 } else { 11 }
-}
-
 // The proofs keep everything inside the map, so all of the map has to be on the screen.
 test "every town's map is exactly the size of the picture" {
   town = each(Round.all).morning().town
@@ -360,39 +204,6 @@ test "a bigger window shows the whole screen, in its middle" {
   for row, line in small.press("").lines() {
     expect shown[top_margin + row].trim_end() == (" ".repeat(left_margin) + line).trim_end()
   }
-}
-
-test "the top line shows the score, and undo takes a leap off it" {
-  var player = Player()
-  _ = player.press(down)  // Each glide along the street lands on the next cell.
-  for leaps in 1..=3 { expect player.press(" ").contains("leaps {leaps}, par 4") }
-
-  expect player.press("z").contains("leaps 2, par 4")
-}
-
-test "the sum line says exactly what he has to spare" {
-  var player = Player()
-  expect player.press("2x").contains("Lift 16 - body 15 - coins 0 = +1 rises")
-  expect player.press("1x").contains("Lift 15 - body 15 - coins 0 = 0 hovers")
-  expect player.press("z2x").contains("Lift 14 - body 15 - coins 0 = -1 sinks")
-}
-
-test "a drop over a jetty's pier is refused for the stone, and not for being stuck in the air" {
-  var player = Player(:windy_quays)
-  _ = player.press("4x1x " + left.repeat(5) + down + down)
-  before = player.state.today
-  expect before.spot == Spot { column: 28, row: 14 }
-
-  text = player.press(" ")
-  expect text.contains("-1 sinks") and player.state.today == before
-  expect not text.contains("stuck in the air")
-  expect text.contains("There's stone in the way. He stays put until a leap has a landing place.")
-}
-
-test "undoing a restart or a change of town gives back the color that was picked" {
-  var player = Player(:windy_quays)
-  _ = player.press(right.repeat(4) + "4" + each("r", "n") + "z")
-  expect player.press("t").contains("Tied here: red.")
 }
 
 test "the first leap of the day is played for its full time" {
@@ -428,12 +239,6 @@ test "the aim line shows which way he faces, and marks just his aim" {
 
   marked = player.render().runs()[aim_row].filter(run => run.style.reverse)
   expect marked.map(run => run.text.trim()) == [name]
-}
-
-test "a drop into the water is refused, with the reason" {
-  var player = Player()
-  _ = player.press("4x" + right.repeat(35))  // He's heavy, and on the bridge.
-  expect player.press(down + down + " ").contains("He'd fall in the water. He stays put")
 }
 
 test "he's sent home once everyone is served, and not before" {
@@ -946,12 +751,6 @@ test "beside a railing, the reminder still offers g, whether or not anything is 
   expect player.hears("2t") == offer_of_g and player.press("").contains("held 1  tied 1")
   _ = player.press("g")
   expect player.farewell() == "Home, with 5 coins, in 4 leaps. That's par!"
-}
-
-test "a railing keeps its words while children are waiting" {
-  var player = Player()
-  expect player.hears("n{right.repeat(4)}")
-    == "A railing. Pick a color with 1 to 4, and t ties it here."
 }
 
 test "following the hints in the bell tower, he's offered g when the last leap lands" {

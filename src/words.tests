@@ -1,3 +1,5 @@
+import ./town { Town }
+
 fn said(across: Int, action: Action?) -> Text {
   move = Move { to: Spot { column: 80 + across, row: 3 }, action }
   directions(move, Spot { column: 80, row: 5 }, can_skip_walk: false)
@@ -13,4 +15,17 @@ test said {
   0, :leap(:left, :glide)        => "Leap left, aim glide."
   0, :leap(:right, :straight_up) => "Leap, aim up."
   2, :leap(:left, :drop)         => "Walk 2 right, then leap, aim drop."
+}
+
+test "a thorn's toll is shown before the leap" {
+  town = Town.from_map("\n   *\n\nH\n#\n\n\n" + "#".repeat(40))
+  leap = flight.plan(town, town.home, Stock.new([:blue, :red, :red, :red]), :right, :glide)
+  expect forecast(leap) == "He lands at ▼. Bursts red!"
+}
+
+test "every burst is warned of, even if he lands where he stood" {
+  town = Town.from_map("\n\n\n\n*\n\n*\n\n\nH\n#")
+  carried = Stock.new([:blue, :blue, :green, :green, :yellow, :red])
+  leap = flight.plan(town, town.home, carried, :right, :straight_up)
+  expect forecast(leap) == "He lands here. Bursts blue, red!"
 }
