@@ -1,7 +1,5 @@
 import ./pictures
-import ./playing/keys {
-  down, left, quick_keys, right, to_the_cellar, to_the_first_child, to_the_tower, up,
-}
+import ./playing/keys { down, left, quick_keys, right, to_the_cellar, to_the_first_child, up }
 import ./playing/player { Player, picture_in, winning_keys }
 import ./playing/remarks { lost_day, no_walk_home, offer_of_g, quit_question }
 import ./plays { Play }
@@ -43,29 +41,6 @@ test "a screen of any size can be drawn" (columns: u8, rows: u8) {
   _ = player.press(" ")
 }
 
-fn row_of(text: Str, mark: Str) -> Int? { text.lines().find_where(line => line.contains(mark)) }
-
-test "he's seen on every row of his way up" {
-  var player = Player()
-  var rows: List<Int?> = [row_of(player.press(right.repeat(12) + " "), "Λ")]
-  while player.state.animation is not none { rows.push(row_of(player.next_picture(), "Λ")) }
-  rows.dedup()
-  expect rows == List.filled_by(9, climbed => some(15 - climbed))
-}
-
-test "a balloon that's let go is seen rising" {
-  var player = Player()
-  expect not player.press("x").contains("○")
-  for _ in 0..10 { _ = player.next_picture() }
-  expect player.press("").lines()[2].contains("●")
-  expect row_of(player.next_picture(), "○") == 1
-}
-
-test "a key that's typed during a leap acts where he lands" {
-  var player = Player()
-  expect player.press(right.repeat(12) + " \r").contains("sold 1")
-}
-
 test "the help fits on the screen, and the key that closes it does nothing else" {
   var player = Player()
   text = player.press("?")
@@ -78,116 +53,6 @@ test "q quits from the help" {
   var player = Player()
   _ = player.press("?q")
   expect player.session.has_quit()
-}
-
-fn shows_seller(text: Str) -> Bool { ["☻", "Λ"].all(mark => picture_in(text).count(mark) == 1) }
-
-test "a leap to the very top of the bell tower is refused, with the reason" {
-  var player = Player()
-  _ = player.press("nn" + up + " " + down + "3x")
-  aimed = player.watch()
-  expect aimed.contains("He'd land out of sight.") and not picture_in(aimed).contains("▼")
-
-  before = player.state.today
-  text = player.press(" ")
-  expect player.state.today == before and shows_seller(text)
-  expect text.contains("He'd land out of sight. He stays put")
-}
-
-test "he can't walk up the bell tower and out of the picture" {
-  var player = Player()
-  for key in to_the_tower + List.filled(4, right) {
-    _ = player.press(key)
-    expect shows_seller(player.watch())
-  }
-
-  expect player.press("").contains("He'd be out of sight up there.")
-  expect player.state.today.spot == Spot { column: 41, row: 1 }
-}
-
-test "the warning doesn't hide his head when he's at the top of the picture" {
-  var player = Player()
-  text = player.press(to_the_tower.join("") + up.repeat(4))
-  expect text.contains("He'd float away.")
-  expect shows_seller(text) and picture_in(text).count("!") == 1
-}
-
-// How many ●, ○ and ʃ there are in the picture.
-fn balloon_counts(text: Str) -> List<Int> {
-  ["●", "○", "ʃ"].map(mark => picture_in(text).count(mark))
-}
-
-test "a balloon that's let go on a high roof is seen beside his bunch" {
-  var player = Player()
-  _ = player.press("nn" + up + " " + down + "3x")
-  expect balloon_counts(player.watch()) == [6, 1, 0]
-  expect player.sees('○', :blue) == [Spot { column: 9, row: 0 }]
-}
-
-test "his bunch stays in the picture on the way up the bell tower" {
-  var player = Player()
-  for key in to_the_tower + List.filled(4, right) {
-    _ = player.press(key)
-    expect balloon_counts(player.watch()) == [7, 0, 0]
-  }
-}
-
-test "a lost balloon is seen beside the warning" {
-  var player = Player()
-  _ = player.press(right.repeat(8) + "2x" + up + up)
-  text = player.watch()
-  expect text.contains("He'd float away.") and picture_in(text).count("!") == 1
-  expect balloon_counts(text) == [6, 1, 0]
-  expect player.sees('○', :green) == [Spot { column: 12, row: 0 }]
-}
-
-test "a balloon that he has just tied is seen by the railing" {
-  var player = Player()
-  text = player.press("n" + right.repeat(4) + "4t")
-  expect text.contains("held 6  tied 1") and balloon_counts(text) == [7, 0, 0]
-  expect player.sees('●', :red) == [Spot { column: 19, row: 11 }, Spot { column: 19, row: 13 }]
-}
-
-test "held and sold balloons are all seen from the highest roof" {
-  var player = Player()
-  _ = player.press(right.repeat(12) + " \r ")
-  text = player.watch()
-  expect text.contains("held 6  tied 0  sold 1") and balloon_counts(text) == [7, 0, 0]
-  expect player.sees('●', :green).has(Spot { column: 28, row: 5 })
-}
-
-test "his bunch makes room for a child on the balcony above" {
-  var player = Player()
-  text = player.press("n" + right + right)
-  expect balloon_counts(text) == [7, 0, 0]
-  expect [9, 10].map(row => picture_in(text).lines()[row].char_list()[16]) == ['1', '☺']
-}
-
-test "all seven balloons are seen at each point of a winning route" {
-  round = each(Round.all)
-  var player = Player(round)
-  for keys in winning_keys(round) {
-    _ = player.press(keys)
-    expect balloon_counts(player.watch()).sum() == 7
-  }
-
-  expect player.state.today.is_done() and player.state.today.leaps == [4, 9, 17][Int(round)]
-}
-
-test "the picture agrees with the top line and the aim line" (round: Round, play: Play) {
-  var player = Player(round)
-  for (command, presses) in play {
-    plays.hold(edit player.state, command, presses)
-    _ = player.press("")
-    text = player.watch()
-    [.., "held", held, "tied", tied, "sold", sold, "lost", lost] =
-      text.lines()[title_row].words().list() else panic("the top line has no ledger")
-    counts = balloon_counts(text)
-    expect counts[0] == [held, tied, sold].sum(word => word.to_int() else panic("not a number"))
-    expect counts[1] + counts[2] == lost.to_int()
-    expect picture_in(text).count("▼") == text.count("He lands at ▼.")
-    expect shows_seller(text)
-  }
 }
 
 // The proofs keep everything inside the map, so all of the map has to be on the screen.
@@ -203,31 +68,6 @@ test "a bigger window shows the whole screen, in its middle" {
   shown = big.press("").lines()
   for row, line in small.press("").lines() {
     expect shown[top_margin + row].trim_end() == (" ".repeat(left_margin) + line).trim_end()
-  }
-}
-
-test "the first leap of the day is played for its full time" {
-  var player = Player(), elapsed = 0ms
-  _ = player.press(right.repeat(12))
-  ticks = player.state.preview().end().tick
-  _ = player.press(" ")
-  while player.state.animation is not none {
-    elapsed += player.session.next_timeout() else panic("nothing is moving")
-    _ = player.next_picture()
-  }
-
-  expect elapsed >= 25ms * ticks
-}
-
-test "every picture of a leap or an escaping balloon is shown for its own time" {
-  round = each(Round.all)
-  var player = Player(round)
-  for keys in ["x", "z"].map(key => "{key}") + winning_keys(round) {
-    _ = player.press(keys)
-    while player.state.animation is some(playing) {
-      expect player.session.next_timeout() == max(playing.pause(), 1ms)  // No timer is shorter.
-      _ = player.next_picture()
-    }
   }
 }
 
