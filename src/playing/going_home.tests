@@ -104,30 +104,26 @@ test "g doesn't get him out of a day that h calls lost" {
   expect player.hears("g") == no_walk_home and player.hears("h") == lost_day
 }
 
-test "he's sent home once everyone is served, and not before" {
-  var player = Player(), reminders = 0
-  for keys in winning_keys(:market_street) {
-    if player.press(keys).contains("Press g to take him home.") {
-      expect player.state.today.waiting().is_empty()
-      reminders += 1
-    }
-  }
-
-  expect reminders > 0
-}
-
-test "the reminder offers g only once it would take him home" {
-  var player = Player(:bell_tower), reminders = List<Text>()
-  for keys in winning_keys(:bell_tower) {
+test "the reminder comes once everyone is served, and offers g only once it would take him home" {
+  round = each(Round.market_street, :bell_tower)
+  var player = Player(round), reminders = List<Text>()
+  for keys in winning_keys(round) {
     remark = player.hears(keys)
-    if not remark.starts_with("Everyone has a balloon.") { continue }
+    if not remark.starts_with("Everyone has a balloon.") and not remark.contains("Press g") {
+      continue
+    }
+
+    expect player.state.today.waiting().is_empty()
     var state = copy player.state
     state.obey(:go_home)
     expect state.today.is_done() == remark.contains("Press g")
     reminders.push_unique(remark)
   }
 
-  expect reminders == ["Everyone has a balloon. Now get him home to ⌂.", offer_of_g]
+  expect reminders == match round {
+    :bell_tower => ["Everyone has a balloon. Now get him home to ⌂.", offer_of_g]
+    else => [offer_of_g]
+  }
 }
 
 test "beside a railing, the reminder still offers g, whether or not anything is tied there" {
@@ -150,13 +146,4 @@ test "following the hints in the bell tower, he's offered g when the last leap l
 
   _ = player.watch()
   expect player.state.today.railing() is not none and player.hears("") == offer_of_g
-}
-
-test "the hinted walk home offers g, with the same count and ◆" {
-  var player = Player()
-  expect player.hears("{to_the_cellar}hh") == "Walk 73 left, or press g."
-  expect player.hears(left.repeat(3)) == "Walk 71 left, or press g."
-  expect player.press("").contains("◆")
-  _ = player.press("g")
-  expect player.farewell() == "Home, with 5 coins, in 4 leaps. That's par! With help."
 }

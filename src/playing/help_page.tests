@@ -12,20 +12,12 @@ test "the help fits on the screen, and the key that closes it does nothing else"
   expect player.state.today == Round.market_street.morning()
 }
 
-test "the key line names h, and the help names h and b" {
+test "the key line names h, and the help names g, h and b and says what to do without color" {
   var player = Player()
   expect player.press("").contains("h hint  ? help")
-  expect player.press("?").contains("h  hint") and player.press("").contains("b  go back")
-}
-
-test "the help names g" {
-  var player = Player()
-  expect player.press("?").contains("g  go home")
-}
-
-test "the help says how to tell balloons apart without color" {
-  var player = Player()
-  expect player.press("?").contains("Without color, tell balloons apart by the lines below")
+  text = player.press("?")
+  for line in ["g  go home", "h  hint", "b  go back"] { expect text.contains(line) }
+  expect text.contains("Without color, tell balloons apart by the lines below")
 }
 
 test "g does nothing while the help is open" {

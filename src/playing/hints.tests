@@ -65,7 +65,10 @@ test "the walk home is counted afresh at each step, and the spare greens are kep
   expect player.hears("h") == "Walk 72 left, or press g."
   expect player.hears("{up}{down}3") == "Walk 72 left, or press g."
   expect player.hears(right.repeat(2)) == "Walk 73 left, or press g."
-  expect player.hears(left.repeat(74)).starts_with("Press n for the next town")
+  expect player.hears(left.repeat(3)) == "Walk 71 left, or press g."
+  expect player.press("").contains("◆")
+  expect player.hears(each(left.repeat(71), "g")).starts_with("Press n for the next town")
+  expect player.farewell() == "Home, with 5 coins, in 4 leaps. That's par! With help."
 }
 
 test "the move stays when he walks past its end, and goes when it's carried out" {

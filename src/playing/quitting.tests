@@ -7,14 +7,8 @@ import ./remarks { quit_question }
 
 test "one q quits if there's nothing to undo, in the help, and once the day is done" {
   var player = Player()
-  expect not player.quits_at(each("", "{left}{up}2h", "{right}?", "{to_the_cellar}g"))
+  expect not player.quits_at(each("", "{left}{up}2h", "?", "{right}?", "{to_the_cellar}g"))
   expect player.quits_at("q")
-}
-
-test "q quits from the help" {
-  var player = Player()
-  _ = player.press("?q")
-  expect player.session.has_quit()
 }
 
 test "one q quits a day that's begun if the window is too small to ask" {
