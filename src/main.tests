@@ -29,6 +29,14 @@ test "in a day that's begun, a second q quits, and Ctrl-C doesn't ask" {
   expect main() == status and Terminal.mode is :normal
 }
 
+test "q still quits with success if Esc comes after its question" {
+  run_as_written()
+  Stdin.after(1s, " \x1b[Cq")
+  Stdin.after(2s, "\x1b")
+  Stdin.after(3s, "q")
+  expect main() == 0
+}
+
 test "a terminal with 16 colors gets its balloons on black" {
   run_as_written()
   Env.vars["TERM"] = "xterm"

@@ -33,6 +33,18 @@ test "a window that's too small asks for more room, and he waits" {
   expect player.session.has_quit()
 }
 
+test "keys in a window that's too small leave the screen just as it was" {
+  var player = Player()
+  text = player.press("{right.repeat(3)}hh")
+  expect text.contains("◆") and text.contains("Walk 9 right, then leap right, aim long.")
+
+  before = player.render().runs()
+  player.session.resize((60, 20))
+  _ = player.press("{right}{right}zxn")
+  player.session.resize((80, 24))
+  expect player.render().runs() == before
+}
+
 test "a screen of any size can be drawn" (columns: u8, rows: u8) {
   var player = Player(size: (Int(columns), Int(rows)))
   _ = player.press(" ")

@@ -13,6 +13,14 @@ test "a sale is forecast, and changes the sum" {
   expect player.press("\r").contains("No child is waiting beside him.")
 }
 
+test "he can't sell a color that he has tied up" {
+  var player = Player()
+  expect player.hears("{right.repeat(32)}4tt{right.repeat(4)}")
+    == "This child wants red, and he isn't holding one."
+  expect player.hears("\r") == "He isn't holding a red balloon."
+  expect player.press("").contains("held 5  tied 2  sold 0")
+}
+
 test "the sum line says exactly what he has to spare" {
   var player = Player()
   expect player.press("2x").contains("Lift 16 - body 15 - coins 0 = +1 rises")

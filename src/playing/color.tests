@@ -5,6 +5,7 @@ import /src/plays { Play }
 import /src/rounds { Round }
 import /src/stock { Color }
 import /src/view { picture_row, sum_row, title_row }
+import ./keys { to_the_cellar }
 import ./player { Player, winning_keys }
 
 test "each number and balloon of In hand can be read on a white terminal" {
@@ -48,4 +49,15 @@ test "with 16 colors, the morning's balloons aren't on a shade of their own colo
   behind = pictures.backgrounds_of(color, rows[picture_row..sum_row])
   expect behind.size == count
   for background in behind { expect not pictures.shades_of(color).has(background) }
+}
+
+fn top_left_sky(frame: Frame) -> tui.Color { frame.runs()[picture_row][0].style.background }
+
+test "the sky darkens with each sale, and undo brings its light back" {
+  var player = Player()
+  expect top_left_sky(player.render()) == :rgb(28, 58, 108)
+  _ = player.press(to_the_cellar)
+  expect top_left_sky(player.render()) == :rgb(26, 20, 58)
+  _ = player.press("z")
+  expect top_left_sky(player.render()) == :rgb(27, 28, 68)
 }

@@ -1,7 +1,7 @@
 // ?: what the help page says, and what the keys do while it's open.
 import /src/rounds { Round }
 import /src/words
-import ./keys { right }
+import ./keys { right, to_the_cellar }
 import ./player { Player }
 
 test "the help fits on the screen, and the key that closes it does nothing else" {
@@ -24,4 +24,13 @@ test "g does nothing while the help is open" {
   var player = Player()
   _ = player.press("{right}?g ")
   expect not player.is_home()
+}
+
+test "b, h, z and n do nothing while the help is open, and count as no hint" {
+  var player = Player()
+  expect player.press("2xxx?bhzn ").contains("held 4  tied 0  sold 0  lost 3")
+  expect player.hears("")
+    == "There aren't enough green balloons left. Press z to undo, or r to restart."
+  _ = player.press("zzz{to_the_cellar}g")
+  expect player.farewell() == "Home, with 5 coins, in 4 leaps. That's par!"
 }

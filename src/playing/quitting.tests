@@ -36,6 +36,18 @@ test "q's question covers the hinted move, and leaves its ◆" {
   expect player.quits_at("q")
 }
 
+test "q's question takes a verdict's place, so h gives the verdict again" {
+  var player = Player()
+  expect player.hears("{right.repeat(3)}hqh") == "The day can be won in 4 more leaps, 4 in all."
+  expect player.hears("h") == "Walk 9 right, then leap right, aim long."
+}
+
+test "Esc leaves q's question standing" {
+  var player = Player()
+  _ = player.press("{right}q")
+  expect player.hears("\x1b") == quit_question and player.quits_at("q")
+}
+
 test "h, b and ? withdraw q's question, and do what they would after a refusal" {
   var refused = Player(), asked = Player()
   (before, key) = (right + each("", "h", "hh"), each("h", "b", "? "))

@@ -15,6 +15,14 @@ test "he turns before he walks" {
   expect player.state.today.spot.column == 2
 }
 
+test "he stops at the town's edge, and the refused step is nothing to undo" {
+  var player = Player()
+  expect player.hears(left.repeat(5)) == "He can't walk any further that way."
+  expect player.state.today.spot.column == 0
+  expect player.hears("z") == "" and player.is_home()
+  expect player.hears("z") == "There's nothing to undo."
+}
+
 test "the aim stops at each end of its range" {
   var player = Player()
   _ = player.press(up.repeat(5))
