@@ -34,13 +34,21 @@ pub type Notice =
   | lost
   | quit_question
 
-// What undo goes back to. `days` is how many days had been begun, so it says which day this is in.
-data Snapshot { round: Round, today: Day, facing: Side, aim: Aim, picked: Color, days: Days }
+// What undo goes back to.
+data Snapshot {
+  round: Round,
+  today: Day,
+  facing: Side,
+  aim: Aim,
+  picked: Color,
+  day_number: DayNumber,
+}
 
-type Days = Size where it > 0
+// The first day is 1, and each restart or change of town begins the next.
+type DayNumber = Size where it > 0
 
-// Whether he has had help in each day that has been begun and not undone, with today's last.
-type HelpRecord = List<Bool> where it.size > 0
+// Whether h or b was pressed in each day that has been begun and not undone, with today's last.
+type HintRecord = List<Bool> where it.size > 0
 
 pub type App {
   pub readonly round: Round,
@@ -53,12 +61,12 @@ pub type App {
   // The move that a hint has asked for. Any other notice covers it.
   pub readonly next_move: Move? = none,
   pub readonly animation: Animation? = none,
-  pub is_reading_help: Bool = false,
+  pub readonly is_reading_help: Bool = false,
   past: List<Frozen<Snapshot>> = [],
   // A run of steps is undone all at once.
   is_mid_walk: Bool = false,
-  // It isn't in a Snapshot, since undoing a move doesn't take back the help that came after it.
-  helped: HelpRecord = [false],
+  // It isn't in a Snapshot, since undoing a move doesn't take back a hint that came after it.
+  hinted: HintRecord = [false],
 }
 
 pub fn App.new(round: Round) -> App {
@@ -75,11 +83,16 @@ fn App.snapshot(self) -> Snapshot {
     facing: @facing,
     aim: @aim,
     picked: @picked,
-    days: @helped.size,
+    day_number: @day_number(),
   }
 }
 
-pub fn App.is_helped(self) -> Bool { @helped[@helped.size - 1] }
+fn App.day_number(self) -> DayNumber { @hinted.size }
+
+// Nothing has changed since today began, so undo would go back to an earlier day, if anywhere.
+fn App.has_nothing_to_undo_today(self) -> Bool { @past.last()?.day_number != @day_number() }
+
+pub fn App.is_hinted(self) -> Bool { @hinted[@hinted.size - 1] }
 
 spec fn App.is_back_at(self, earlier: Snapshot) -> Bool {
   @round == earlier.round
@@ -107,9 +120,9 @@ spec fn App.can_keep_its_promise(self) -> Bool {
   if @notice is :winnable(route, _) { moves.wins(@today, route) } else { true }
 }
 
-// Today counts as helped, and the earlier days are as they were left.
-spec fn App.has_had_help_since(self, before: App) -> Bool {
-  @helped == before.helped[..before.helped.size - 1] + [true]
+// Today counts as hinted, and the earlier days are as they were left.
+spec fn App.has_had_hint_since(self, before: App) -> Bool {
+  @hinted == before.hinted[..before.hinted.size - 1] + [true]
 }
 
 // The color that a command asks him to move, from where and to where, if he's in reach of those.
@@ -200,15 +213,15 @@ pub fn App.obey(edit self, command: Command) {
     command is not :leap or not @differs_from(old self)
   }
 
-  // Only a new day begins without help, and only undo goes back to an earlier day's.
+  // Only a new day begins without a hint, and only undo goes back to an earlier day's.
   claim match command {
-    :restart | :next_round => @helped == old @helped + [false]
+    :restart | :next_round => @hinted == old @hinted + [false]
     :undo if (old @past).last() is some(earlier) =>
-      @helped == (old @helped)[..min(earlier.days, old @helped.size)]
-    else => @helped == old @helped
+      @hinted == (old @hinted)[..min(earlier.day_number, old @hinted.size)]
+    else => @hinted == old @hinted
   }
 
-  claim if @past.size > old @past.size { @past[old @past.size].days == old @helped.size }
+  claim if @past.size > old @past.size { @past[old @past.size].day_number == old @hinted.size }
 
   // A verdict or q's question lasts until the next command, and no command warns him that the day
   // is lost.
@@ -277,12 +290,12 @@ fn App.still_wants(self, move: Move, command: Command) -> Bool {
   }
 }
 
-// Asking cuts any animation short, as a command does. Returns false if the day is done, and
-// otherwise counts as help.
-fn App.accept_question(edit self) -> Bool {
+// h and b cut any animation short, as a command does. Returns false if the day is done, and
+// otherwise marks it as hinted.
+fn App.accept_hint_key(edit self) -> Bool {
   @animation = none
   if @today.is_done() { return false }
-  @helped[@helped.size - 1] = true
+  @hinted[@hinted.size - 1] = true
   true
 }
 
@@ -293,16 +306,16 @@ pub fn App.hint(edit self) {
     == if (old @today).is_done() {
       App { ..old self, animation: none }
     } else {
-      App { ..old self, animation: none, notice: @notice, next_move: @next_move, helped: @helped }
+      App { ..old self, animation: none, notice: @notice, next_move: @next_move, hinted: @hinted }
     }
 
   claim if not @today.is_done() {
-    @has_had_help_since(old self) and @notice is not :quit_question
+    @has_had_hint_since(old self) and @notice is not :quit_question
   }
 
   claim if (old self).can_keep_its_promise() { @can_keep_its_promise() }
 
-  if not @accept_question() or @notice is :lost { return }
+  if not @accept_hint_key() or @notice is :lost { return }
 
   if @notice is :winnable(route, _) { @next_move = moves.first_move(@today, route) }
   if @next_move is not none {
@@ -323,12 +336,12 @@ pub fn App.go_back(edit self) {
       and @past.size == old @past.size - count
       and @past == (old @past)[..@past.size]
       and @is_back_at(if count == 0 { (old self).snapshot() } else { (old @past)[@past.size] })
-      and @has_had_help_since(old self)
+      and @has_had_hint_since(old self)
   }
 
   claim if (old self).can_keep_its_promise() { @can_keep_its_promise() }
 
-  if not @accept_question() { return }
+  if not @accept_hint_key() { return }
 
   // A key that's held down doesn't search again for each press.
   if @notice is :winnable(route, _) {
@@ -343,7 +356,8 @@ pub fn App.go_back(edit self) {
       return
     }
 
-    if @past.last()?.days != @helped.size { panic("every morning can be won") }
+    // b never leaves today. It needn't, since undoing all of a day gives its morning.
+    if @has_nothing_to_undo_today() { panic("every morning can be won") }
     @obey(:undo)
     taken_back += 1
   }
@@ -369,9 +383,15 @@ pub fn App.open_help(edit self) {
   if @notice is :quit_question { @notice = :nothing }
 }
 
+pub fn App.close_help(edit self) {
+  claim self == App { ..old self, is_reading_help: false }
+
+  @is_reading_help = false
+}
+
 // The past is kept, so that a slip of the finger can be undone.
 fn App.begin(edit self, round: Round) {
-  self = App { ..App.new(round), past: @past, helped: @helped + [false] }
+  self = App { ..App.new(round), past: @past, hinted: @hinted + [false] }
 }
 
 fn App.undo(edit self) {
@@ -382,7 +402,7 @@ fn App.undo(edit self) {
 
   (@round, @today) = (earlier.round, earlier.today)
   (@facing, @aim, @picked) = (earlier.facing, earlier.aim, earlier.picked)
-  @helped.truncate(earlier.days)
+  @hinted.truncate(earlier.day_number)
   @is_mid_walk = false
 }
 
@@ -406,9 +426,10 @@ pub fn undo_gives_everything_back(before: App, command: Command) -> Bool {
   }
 }
 
-// Help that's asked for after a move outlasts the undoing of that move. But if it was asked for in
-// a new day, undoing that day's beginning gives back the earlier one, helped or not as it was left.
-pub fn help_belongs_to_its_day(before: App, command: Command) -> Bool {
+// A hint that's asked for after a move outlasts the undoing of that move. But if it was asked for
+// in a new day, undoing that day's beginning gives back the earlier one, hinted or not as it was
+// left.
+pub fn a_hint_belongs_to_its_day(before: App, command: Command) -> Bool {
   claim result
 
   var after = copy before
@@ -417,5 +438,5 @@ pub fn help_belongs_to_its_day(before: App, command: Command) -> Bool {
 
   after.hint()
   after.obey(:undo)
-  after.is_helped() == (command is not :restart | :next_round or before.is_helped())
+  after.is_hinted() == (command is not :restart | :next_round or before.is_hinted())
 }

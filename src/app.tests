@@ -136,7 +136,7 @@ test "b does what z does, until the day can be won" (play: YardPlay) {
 
   state.go_back()
   expect state.notice is :winnable(_, taken_back) and taken_back == presses
-  expect state == App { ..undone, notice: state.notice, animation: none, helped: [true] }
+  expect state == App { ..undone, notice: state.notice, animation: none, hinted: [true] }
 }
 
 test "b takes back thousands of moves, and its answer still fits on the line" {
@@ -164,8 +164,8 @@ test "hints change nothing but the words, however they're mixed in" (
 
     plain.obey(command)
     asking.obey(command)
-    expect asking.is_helped() == has_asked and not plain.is_helped()
-    expect plain == App { ..asking, notice: plain.notice, next_move: none, helped: [false] }
+    expect asking.is_hinted() == has_asked and not plain.is_hinted()
+    expect plain == App { ..asking, notice: plain.notice, next_move: none, hinted: [false] }
   }
 }
 

@@ -36,7 +36,7 @@ fn run_on_screen(edit app: App) -> ui.Ending {
 fn main() -> u8 {
   _ = cli.read<Options>("salesman") catch e { return cli.report(e) }
   var app = App.new(:market_street)
-  app.is_reading_help = true
+  app.open_help()
   ending = run_on_screen(edit app) catch e {
     return io.report(1, "salesman: can't use the terminal: {e}")
   }

@@ -93,7 +93,7 @@ fn help_dialog(edit state: App) {
   ui.dialog("help", "The Lightest Salesman", width: :fixed(70), () => {
     for line in words.help.lines() { ui.label(line) }
     for key in [Key.char(' '), :enter, :escape, :char('?')] {
-      if is_pressed(key) { state.is_reading_help = false }
+      if is_pressed(key) { state.close_help() }
     }
 
     // A dialog takes every key, and this one covers the line where q would ask.

@@ -202,8 +202,8 @@ pub fn farewell(state: App) -> Text {
     "Par is {par}."
   }
 
-  help_taken = if state.is_helped() { " With help." } else { "" }
-  "Home, with {state.today.stock.coins()} coins, in {leaps.with_noun("leap", "leaps")}. {verdict}{help_taken}"
+  hint_note = if state.is_hinted() { " With help." } else { "" }
+  "Home, with {state.today.stock.coins()} coins, in {leaps.with_noun("leap", "leaps")}. {verdict}{hint_note}"
 }
 
 // Where all of the balloons are.

@@ -53,7 +53,7 @@ test "g in mid-leap acts from where he lands" {
   expect player.state.today.spot == Spot { column: 33, row: 12 }
 }
 
-test "g takes away the hinted move and its ◆, and the day stays helped" {
+test "g takes away the hinted move and its ◆, and the day stays hinted" {
   var player = Player()
   expect player.hears("{right.repeat(3)}hh") == "Walk 9 right, then leap right, aim long."
   expect player.press("").contains("◆")

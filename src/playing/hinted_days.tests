@@ -2,7 +2,7 @@
 import ./keys { left, right }
 import ./player { Player }
 
-test "a restart or a new town begins without help, and h and b do nothing once it's done" {
+test "a restart or a new town begins without a hint, and h and b do nothing once it's done" {
   var player = Player()
   _ = player.press(each("hr", "br", "{right}hr", "hnnn"))
   expect player.win_at_par() == "Home, with 5 coins, in 4 leaps. That's par!"
@@ -11,9 +11,9 @@ test "a restart or a new town begins without help, and h and b do nothing once i
   expect player.press(each("h", "b", "hh")) == text and player.state == before
 }
 
-test "undo brings back an earlier day helped or not, as it was left" {
+test "undo brings back an earlier day hinted or not, as it was left" {
   var player = Player()
-  (keys, is_helped) = each(
+  (keys, is_hinted) = each(
     ("{right}hrzz", true),
     ("hnz", true),
     ("{right}bz", true),
@@ -27,10 +27,10 @@ test "undo brings back an earlier day helped or not, as it was left" {
   )
 
   _ = player.press(keys)
-  expect player.win_at_par().ends_with(if is_helped { "par! With help." } else { "par!" })
+  expect player.win_at_par().ends_with(if is_hinted { "par! With help." } else { "par!" })
 }
 
-test "asking after undoing the last walk home still counts as help" {
+test "asking after undoing the last walk home still counts as a hint" {
   var player = Player()
   _ = player.win_at_par()
   _ = player.press("zh" + left.repeat(74))
