@@ -23,15 +23,18 @@ pub type Command =
   | restart
   | next_round
 
-// What the last command came to, if there's anything to say about it.
+// A message that has the remark's line until a later key replaces it or takes it away.
 pub type Notice =
+  // The town's advice, which opens each day.
   | advice
-  | nothing
+  // What a command came to.
   | sold(Color)
   | refused(Refusal)
   | nothing_to_undo
+  // The verdict of h or b.
   | winnable(route: List<Move>, taken_back: Size)
   | lost
+  // q has been pressed once.
   | quit_question
 
 // What undo goes back to.
@@ -57,8 +60,8 @@ pub type App {
   pub readonly aim: Aim = :long,
   // The color that he ties, unties or lets go.
   pub readonly picked: Color = :yellow,
-  pub readonly notice: Notice = :advice,
-  // The move that a hint has asked for. Any other notice covers it.
+  pub readonly notice: Notice? = :advice,
+  // The move that a hint has asked for. It has the remark's line whenever there's no notice.
   pub readonly next_move: Move? = none,
   pub readonly animation: Animation? = none,
   pub readonly is_reading_help: Bool = false,
@@ -117,7 +120,7 @@ spec fn App.remembers_its_walk(self) -> Bool {
 
 // A verdict that the day can be won comes with a route that wins it from here.
 spec fn App.can_keep_its_promise(self) -> Bool {
-  if @notice is :winnable(route, _) { moves.wins(@today, route) } else { true }
+  if @notice is some(:winnable(route, _)) { moves.wins(@today, route) } else { true }
 }
 
 // Today counts as hinted, and the earlier days are as they were left.
@@ -225,7 +228,7 @@ pub fn App.obey(edit self, command: Command) {
 
   // A verdict or q's question lasts until the next command, and no command warns him that the day
   // is lost.
-  claim if @notice is :winnable(_, _) | :lost | :quit_question {
+  claim if @notice is some(:winnable(_, _) | :lost | :quit_question) {
     @notice == old @notice and @today == old @today and @today.is_done()
   }
 
@@ -245,7 +248,7 @@ pub fn App.obey(edit self, command: Command) {
   if @today.is_done() and command is not :undo | :restart | :next_round { return }
 
   before = @snapshot()
-  @notice = :nothing
+  @notice = none
   @attempt(command) catch refusal { @notice = :refused(refusal) }
   if @next_move is some(move) and not @still_wants(move, command) { @next_move = none }
   if command is :undo or (@round == before.round and @today == before.today) { return }
@@ -281,7 +284,7 @@ fn App.attempt(edit self, command: Command) {
 // Whether a hinted move outlasts the command that was just given. Walking is free, so a move that
 // began a best route still does, from anywhere that he walks to and can make it from.
 fn App.still_wants(self, move: Move, command: Command) -> Bool {
-  if @notice is :refused(_) | :nothing_to_undo { return true }
+  if @notice is some(:refused(_) | :nothing_to_undo) { return true }
 
   match command {
     :go(_) => moves.is_ahead(@today, move)
@@ -310,16 +313,16 @@ pub fn App.hint(edit self) {
     }
 
   claim if not @today.is_done() {
-    @has_had_hint_since(old self) and @notice is not :quit_question
+    @has_had_hint_since(old self) and @notice is not some(:quit_question)
   }
 
   claim if (old self).can_keep_its_promise() { @can_keep_its_promise() }
 
-  if not @accept_hint_key() or @notice is :lost { return }
+  if not @accept_hint_key() or @notice is some(:lost) { return }
 
-  if @notice is :winnable(route, _) { @next_move = moves.first_move(@today, route) }
+  if @notice is some(:winnable(route, _)) { @next_move = moves.first_move(@today, route) }
   if @next_move is not none {
-    @notice = :nothing
+    @notice = none  // This uncovers the move.
   } else {
     var search = Search(@today.town)
     @notice = if search.best_route(@today) is some(route) { :winnable(route, 0) } else { :lost }
@@ -332,7 +335,7 @@ pub fn App.go_back(edit self) {
   claim if (old @today).is_done() {
     self == App { ..old self, animation: none }
   } else {
-    @notice is :winnable(_, count)
+    @notice is some(:winnable(_, count))
       and @past.size == old @past.size - count
       and @past == (old @past)[..@past.size]
       and @is_back_at(if count == 0 { (old self).snapshot() } else { (old @past)[@past.size] })
@@ -344,7 +347,7 @@ pub fn App.go_back(edit self) {
   if not @accept_hint_key() { return }
 
   // A key that's held down doesn't search again for each press.
-  if @notice is :winnable(route, _) {
+  if @notice is some(:winnable(route, _)) {
     @notice = :winnable(route, 0)
     return
   }
@@ -365,22 +368,22 @@ pub fn App.go_back(edit self) {
 
 // Returns true if the game should end. If that would throw any play away, it asks first.
 pub fn App.ask_to_quit(edit self) -> Bool {
-  claim result == (old @notice is :quit_question or @today.is_done() or @past.is_empty())
+  claim result == (old @notice is some(:quit_question) or @today.is_done() or @past.is_empty())
 
   // The question costs him nothing, and doesn't even end a run of steps.
   claim result or self == App { ..old self, notice: :quit_question, animation: none }
 
-  if @notice is :quit_question or @today.is_done() or @past.is_empty() { return true }
+  if @notice is some(:quit_question) or @today.is_done() or @past.is_empty() { return true }
   (@notice, @animation) = (:quit_question, none)
   false
 }
 
 pub fn App.open_help(edit self) {
   claim self == App { ..old self, is_reading_help: true, notice: @notice }
-  claim @notice == if old @notice is :quit_question { :nothing } else { old @notice }
+  claim @notice == if old @notice is some(:quit_question) { none } else { old @notice }
 
   @is_reading_help = true
-  if @notice is :quit_question { @notice = :nothing }
+  if @notice is some(:quit_question) { @notice = none }
 }
 
 pub fn App.close_help(edit self) {

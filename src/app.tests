@@ -24,7 +24,7 @@ test "a leap moves him only to the place that was shown" (round: Round, play: Pl
 test "undo always leads back to the first morning" (round: Round, play: Play) {
   var state = plays.app_after(round, play)
   state.obey(:undo)
-  while state.notice is not :nothing_to_undo { state.obey(:undo) }
+  while state.notice is not some(:nothing_to_undo) { state.obey(:undo) }
   expect state.round == round and state.today == round.morning()
 }
 
@@ -135,7 +135,7 @@ test "b does what z does, until the day can be won" (play: YardPlay) {
   }
 
   state.go_back()
-  expect state.notice is :winnable(_, taken_back) and taken_back == presses
+  expect state.notice is some(:winnable(_, taken_back)) and taken_back == presses
   expect state == App { ..undone, notice: state.notice, animation: none, hinted: [true] }
 }
 

@@ -147,7 +147,7 @@ fn screen(state: App, palette: ColorSupport) -> Frame {
   }
 
   frame.put(1, remark_row, if is_in_flight { "" } else { words.remark(state) }, Style {
-    bold: state.notice is :refused(_) | :quit_question,
+    bold: state.notice is some(:refused(_) | :quit_question),
   })
 
   frame.put(1, key_row, key_line, Style { dim: true })

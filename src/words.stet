@@ -1,5 +1,5 @@
 // What the game says to the player. Each sentence has to fit on one line of the screen.
-import ./app { App }
+import ./app { App, Notice }
 import ./day { Day, Refusal }
 import ./flight { Aim, Ending, Flight }
 import ./moves { Action, Move }
@@ -93,11 +93,17 @@ pub fn remark(state: App) -> Text {
   // No remark offers g unless it would end the day. If it would, only a notice or a hinted action
   // keeps the offer off the line.
   claim if offers_g(result) { would_end_at_g(state.today) }
-  claim if would_end_at_g(state.today) and state.notice is :nothing {
+  claim if would_end_at_g(state.today) and state.notice is none {
     offers_g(result) or (state.next_move is some(move) and move.action is not none)
   }
 
-  match state.notice {
+  if state.notice is some(notice) { return announce(notice, state) }
+  move = state.next_move else return prompt(state.today)
+  directions(move, state.today.spot, can_skip_walk: state.today.has_only_walk_left())
+}
+
+fn announce(notice: Notice, state: App) -> Text {
+  match notice {
     :advice => state.round.advice
     :refused(refusal) => excuse(refusal)
     :sold(color) => "The {color.name} balloon goes, and a coin drops in his pocket."
@@ -107,9 +113,6 @@ pub fn remark(state: App) -> Text {
     :winnable(route, count) => "Took back {count} moves. {promise(route, state.today)}"
     :lost => "The day can't be won from here. Press b to go back to when it could."
     :quit_question => "Press q again to quit. Nothing is saved."
-    :nothing if state.next_move is some(move) =>
-      directions(move, state.today.spot, can_skip_walk: state.today.has_only_walk_left())
-    :nothing => prompt(state.today)
   }
 }
 

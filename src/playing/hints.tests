@@ -85,7 +85,7 @@ test "the move goes on a leap, a balloon's move, undo, restart or a change of to
   _ = player.press("{right.repeat(4)}4thh")
   expect player.state.next_move is not none
   _ = player.press(each("{down} ", "t", "u", "x", "z", "r", "n"))
-  expect player.state.notice is not :refused(_) and player.state.next_move is none
+  expect player.state.notice is not some(:refused(_)) and player.state.next_move is none
 }
 
 test "a refusal covers the move until the next command" {

@@ -85,7 +85,7 @@ fn arrow_for(side: Side) -> Str {
 fn Player.walk(edit self, side: Side, steps: Int) {
   if steps > 0 { @face(side) }
   for _ in 0..steps { _ = @press(arrow_for(side)) }
-  expect @state.notice is not :refused(_)
+  expect @state.notice is not some(:refused(_))
 }
 
 fn Player.act(edit self, action: Action) {
@@ -98,7 +98,7 @@ fn Player.act(edit self, action: Action) {
     :let_go(color) => "{color.lift}x"
   })
 
-  expect @state.notice is not :refused(_)
+  expect @state.notice is not some(:refused(_))
 }
 
 pub fn Player.follow_route(edit self) {
