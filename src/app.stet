@@ -1,4 +1,6 @@
 // The state of the interface, and what the player can do to it. The game's rules are in day.stet.
+part app_rules
+
 import ./animation { Animation }
 import ./day { Day, Refusal }
 import ./flight { Aim, Flight }
@@ -22,6 +24,9 @@ pub type Command =
   | undo
   | restart
   | next_round
+
+// These put another day in today's place. The rest are played within it.
+fn Command.replaces_the_day(self) -> Bool { self is :undo | :restart | :next_round }
 
 // A message that has the remark's line until a later key replaces it or takes it away.
 pub type Notice =
@@ -97,48 +102,6 @@ fn App.has_nothing_to_undo_today(self) -> Bool { @past.last()?.day_number != @da
 
 pub fn App.is_hinted(self) -> Bool { @hinted[@hinted.size - 1] }
 
-spec fn App.is_back_at(self, earlier: Snapshot) -> Bool {
-  @round == earlier.round
-    and @today == earlier.today
-    and @facing == earlier.facing
-    and @aim == earlier.aim
-    and @picked == earlier.picked
-}
-
-spec fn App.differs_from(self, other: App) -> Bool {
-  @round != other.round or @today != other.today
-}
-
-// In a run of steps, undo would take back nothing but the walking.
-spec fn App.remembers_its_walk(self) -> Bool {
-  not @is_mid_walk
-    or (@past.last() is some(start)
-      and start.round == @round
-      and start.today.stock == @today.stock
-      and start.today.leaps == @today.leaps)
-}
-
-// A verdict that the day can be won comes with a route that wins it from here.
-spec fn App.can_keep_its_promise(self) -> Bool {
-  if @notice is some(:winnable(route, _)) { moves.wins(@today, route) } else { true }
-}
-
-// Today counts as hinted, and the earlier days are as they were left.
-spec fn App.has_had_hint_since(self, before: App) -> Bool {
-  @hinted == before.hinted[..before.hinted.size - 1] + [true]
-}
-
-// The color that a command asks him to move, from where and to where, if he's in reach of those.
-spec fn App.balloon_asked_for(self, command: Command) -> (Color, Place, Place)? {
-  match command {
-    :sell if @today.customer() is some(child) => (child.wants, :held, :sold(child.spot))
-    :tie if @today.railing() is some(railing) => (@picked, :held, :tied(railing))
-    :untie if @today.railing() is some(railing) => (@picked, :tied(railing), :held)
-    :let_go => (@picked, :held, :let_go(@today.spot))
-    else => none
-  }
-}
-
 pub fn App.preview(self) -> Flight { @today.preview(@facing, @aim) }
 
 pub fn App.animate(edit self) {
@@ -149,103 +112,18 @@ pub fn App.animate(edit self) {
 
 // A command cuts any animation short, so typing ahead does the same as waiting.
 pub fn App.obey(edit self, command: Command) {
-  // Undo goes back to the last thing that was remembered, and forgets only that.
-  claim if command is :undo {
-    if (old @past).last() is some(earlier) {
-      @is_back_at(earlier) and @past == (old @past)[..old @past.size - 1]
-    } else {
-      @is_back_at((old self).snapshot()) and @past.is_empty()
-    }
-  }
-
-  // Any other change is remembered, unless it only carries on a run of steps.
-  claim if command is not :undo {
-    if @differs_from(old self) and not (command is :go(_) and old @is_mid_walk) {
-      @past.size == old @past.size + 1
-        and @past[..old @past.size] == old @past
-        and (old self).is_back_at(@past[old @past.size])
-    } else {
-      @past == old @past
-    }
-  }
-
-  claim if @differs_from(old self) { @is_mid_walk == (command is :go(_)) }
-  claim if (old self).remembers_its_walk() { @remembers_its_walk() }
-
-  claim if command is :restart { @round == old @round and @today == @round.morning() }
-  claim if command is :next_round { @round == (old @round).next() and @today == @round.morning() }
-
-  // Nothing else replaces the day, and only a leap that's made counts toward the score.
-  spec shown = (old self).preview()
-  spec is_leap_made = command is :leap and shown.ending is :landed and not (old @today).is_done()
-  claim if command is not :undo | :restart | :next_round {
-    @round == old @round
-      and follows(old @today.stock.balloons, @today.stock.balloons)
-      and @today.leaps == old @today.leaps + if is_leap_made { 1 } else { 0 }
-  }
-
-  // He moves the one balloon that was asked for, if it's there. Walking and aiming cost him none.
-  claim if command is not :leap | :undo | :restart | :next_round {
-    if not (old @today).is_done()
-        and (old self).balloon_asked_for(command) is some((color, from, to))
-        and (old @today.stock).has(color, from) {
-      one_moved(old @today.stock.balloons, @today.stock.balloons, color, from, to)
-    } else {
-      @today.stock == old @today.stock
-    }
-  }
-
-  // He moves only by a step to the side asked, by going home, or by a leap to the place shown.
-  claim if command is not :go(_) | :go_home | :leap | :undo | :restart | :next_round {
-    @today.spot == old @today.spot
-  }
-
-  claim if command is :go(side) and @today.spot != old @today.spot {
-    is_next_to(old @today.spot, side, @today.spot)
-  }
-
-  // Going home changes only where he is, and not even that unless he could have walked there.
-  claim if command is :go_home {
-    @today.spot == (if (old @today).can_walk_home() { @today.town.home } else { old @today.spot })
-      and @is_back_at(Snapshot { ..(old self).snapshot(), today: @today })
-  }
-
-  claim if is_leap_made {
-    @today.spot == shown.end().spot and @today.stock == shown.end().stock
-  } else {
-    command is not :leap or not @differs_from(old self)
-  }
-
-  // Only a new day begins without a hint, and only undo goes back to an earlier day's.
-  claim match command {
-    :restart | :next_round => @hinted == old @hinted + [false]
-    :undo if (old @past).last() is some(earlier) =>
-      @hinted == (old @hinted)[..min(earlier.day_number, old @hinted.size)]
-    else => @hinted == old @hinted
-  }
-
-  claim if @past.size > old @past.size { @past[old @past.size].day_number == old @hinted.size }
-
-  // A verdict or q's question lasts until the next command, and no command warns him that the day
-  // is lost.
-  claim if @notice is some(:winnable(_, _) | :lost | :quit_question) {
-    @notice == old @notice and @today == old @today and @today.is_done()
-  }
-
-  // A hinted move stays while he only turns, aims or picks, or is refused. Once the day has changed
-  // it's gone, unless he took a step and can still make it.
-  claim @next_move is none or @next_move == old @next_move
-  claim if command is not :undo | :restart | :next_round and @today == old @today {
-    @next_move == old @next_move
-      or (command is :go(_) and old @next_move is some(move) and not moves.is_ahead(@today, move))
-  }
-
-  claim if @differs_from(old self) and old @next_move is some(move) {
-    (@next_move is not none) == (command is :go(_) and moves.is_ahead(@today, move))
-  }
+  claim undoes_or_remembers(old self, command, self)
+  claim tracks_the_run_of_steps(old self, command, self)
+  claim keeps_the_day_or_begins_one(old self, command, self)
+  claim moves_only_the_balloon_asked_for(old self, command, self)
+  claim moves_him_only_as_asked(old self, command, self)
+  claim leaps_as_shown(old self, command, self)
+  claim keeps_track_of_hinted_days(old self, command, self)
+  claim withdraws_verdict_and_question(old self, self)
+  claim keeps_or_drops_the_hinted_move(old self, command, self)
 
   @animation = none
-  if @today.is_done() and command is not :undo | :restart | :next_round { return }
+  if @today.is_done() and not command.replaces_the_day() { return }
 
   before = @snapshot()
   @notice = none
