@@ -1,5 +1,5 @@
 // The state of the interface, and what the player can do to it. The game's rules are in day.stet.
-part app_rules
+part app_rules, proofs/app
 
 import ./animation { Animation }
 import ./day { Day, Refusal }
@@ -285,39 +285,4 @@ fn App.undo(edit self) {
   (@facing, @aim, @picked) = (earlier.facing, earlier.aim, earlier.picked)
   @hinted.truncate(earlier.day_number)
   @is_mid_walk = false
-}
-
-// Undoing a change gives back the whole App, so a field that's added later can't be forgotten.
-// Only the remark, the hinted move, the animation, the help page and the run of steps stay away.
-pub fn undo_gives_everything_back(before: App, command: Command) -> Bool {
-  claim result
-
-  var after = copy before
-  after.obey(command)
-  if after.past.size <= before.past.size { return true }
-
-  after.obey(:undo)
-  after == App {
-    ..before,
-    notice: after.notice,
-    next_move: none,
-    animation: none,
-    is_reading_help: after.is_reading_help,
-    is_mid_walk: false,
-  }
-}
-
-// A hint that's asked for after a move outlasts the undoing of that move. But if it was asked for
-// in a new day, undoing that day's beginning gives back the earlier one, hinted or not as it was
-// left.
-pub fn a_hint_belongs_to_its_day(before: App, command: Command) -> Bool {
-  claim result
-
-  var after = copy before
-  after.obey(command)
-  if after.past.size <= before.past.size or after.today.is_done() { return true }
-
-  after.hint()
-  after.obey(:undo)
-  after.is_hinted() == (command is not :restart | :next_round or before.is_hinted())
 }
