@@ -4,7 +4,7 @@ import ./spot { Spot }
 // The size of the picture.
 pub data Area { columns: Size, rows: Size }
 
-fn Area.has(self, spot: Spot) -> Bool { 0 <= spot.column < @columns and 0 <= spot.row < @rows }
+pub fn Area.has(self, spot: Spot) -> Bool { 0 <= spot.column < @columns and 0 <= spot.row < @rows }
 
 // A cell is about twice as tall as it's wide. Ties go to the same row, then up, then to the right.
 fn remoteness(spot: Spot, from: Spot) -> (Int, Int, Int, Int) {

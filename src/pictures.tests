@@ -1,13 +1,13 @@
 // Reads marks back from a picture, as a player would see them.
 import colors { ColorSupport }
 import extra/tui { Frame, Run, Style }
-import ./scene
 import ./spot { Spot }
 import ./stock { Color }
+import ./theme
 
 // Where a mark is drawn, in reading order. With a color, it has to be in that balloon's color.
 pub fn spots_of(mark: Char, frame: Frame, color: Color? = none) -> List<Spot> {
-  wanted = color.map(balloon => scene.balloon_color(balloon))
+  wanted = color.map(balloon => theme.to_color(theme.balloon(balloon)))
   var spots = List<Spot>()
   for row, runs in frame.runs() {
     var column = 0

@@ -5,6 +5,7 @@ import ./flight { Flight }
 import ./layout { Area, Wish }
 import ./spot { Spot }
 import ./stock { Balloon, Color, Place, Stock }
+import ./theme { Rgb }
 import ./town { Backdrop, Cell, Town }
 
 // All that a picture shows. In the middle of a leap, the spot and the stock are those of the
@@ -27,41 +28,12 @@ data Mark { balloon: Balloon, shape: Char, spot: Spot }
 // `walk_end` is that of the ◆.
 data Layout { leap_end: Spot?, walk_end: Spot?, balloons: List<Mark> }
 
-type Rgb = (Int, Int, Int)
-
-const chalk: Rgb = (250, 245, 235)
-const skin: Rgb = (255, 215, 175)
-const ink: Rgb = (20, 20, 28)
-const warning: Rgb = (255, 140, 120)
-
-table balloon_rgb(color: Color) -> Rgb {
-  :yellow => (255, 225, 60)
-  :green  => (90, 235, 110)
-  :blue   => (95, 195, 255)
-  :red    => (255, 85, 85)
-}
-
-pub fn balloon_color(color: Color) -> tui.Color { to_color(balloon_rgb(color)) }
-
-// Colored text brings its own background, since the terminal's may be of any color.
-pub fn on_ink(color: tui.Color) -> Style { Style { color, background: to_color(ink) } }
-
-fn to_color(rgb: Rgb) -> tui.Color { :rgb(u8(rgb.0), u8(rgb.1), u8(rgb.2)) }
-
-fn blend(from: Rgb, to: Rgb, part: Int, whole: Int) -> Rgb {
-  (
-    from.0 + (to.0 - from.0) * part / whole,
-    from.1 + (to.1 - from.1) * part / whole,
-    from.2 + (to.2 - from.2) * part / whole,
-  )
-}
-
 // The sky goes from morning to evening as the children are served.
 fn Scene.sky(self, row: Int) -> Rgb {
   (served, everyone) = (@stock.coins(), max(@town.children.size, 1))
-  top = blend((28, 58, 108), (26, 20, 58), served, everyone)
-  horizon = blend((74, 116, 150), (138, 74, 72), served, everyone)
-  blend(top, horizon, row, @town.cells.size)
+  top = theme.blend((28, 58, 108), (26, 20, 58), served, everyone)
+  horizon = theme.blend((74, 116, 150), (138, 74, 72), served, everyone)
+  theme.blend(top, horizon, row, @town.cells.size)
 }
 
 fn Scene.backdrop(self, backdrop: Backdrop, row: Int) -> Rgb {
@@ -79,40 +51,37 @@ fn Scene.look(self, cell: Cell, spot: Spot) -> (Str, Rgb, Rgb) {
   behind = @backdrop(cell.backdrop, spot.row)
   match cell.tile {
     :air => (" ", behind, behind)
-    :window => (if spot.column % 2 == 0 { "▕" } else { "▏" }, behind, blend(behind, ink, 1, 2))
+    :window =>
+      (if spot.column % 2 == 0 { "▕" } else { "▏" }, behind, theme.blend(behind, theme.ink, 1, 2))
     :wall =>
       (if (spot.column + spot.row * 2) % 4 == 0 { "┴" } else { "─" }, (48, 44, 42), (98, 92, 86))
     :ledge => ("▀", (214, 200, 172), behind)
     :roof => ("▴", (210, 112, 80), (168, 84, 56))
     :water =>
       (if (spot.column + spot.row * 2) % 3 == 0 { "≈" } else { "~" }, (70, 130, 170), (18, 52, 92))
-    :thorn => ("✶", chalk, behind)
+    :thorn => ("✶", theme.chalk, behind)
     :wind(side) => {
       is_gust = (spot.column + spot.row * 2) % 4 == 0
       mark = if not is_gust { " " } else if side is :left { "‹" } else { "›" }
-      (mark, blend(behind, chalk, 3, 4), blend(behind, chalk, 1, 20))
+      (mark, theme.blend(behind, theme.chalk, 3, 4), theme.blend(behind, theme.chalk, 1, 20))
     }
   }
 }
 
-// Draws a character in front of the scenery.
-fn Scene.put(self, edit frame: Frame, spot: Spot, mark: Str, rgb: Rgb) {
-  cell = @town.cells.get(spot.row)?.get(spot.column) else return
-  (_, _, behind) = @look(cell, spot)
-  frame.put(spot.column, spot.row, mark, Style {
-    color: to_color(rgb),
-    background: to_color(behind),
-    bold: true,
-  })
+fn Scene.background(self, spot: Spot) -> Rgb {
+  (_, _, behind) = @look(@town.cells[spot.row][spot.column], spot)
+  behind
 }
 
-// Draws dark text on a patch of color.
-fn put_badge(edit frame: Frame, spot: Spot, text: Str, rgb: Rgb) {
-  frame.put(spot.column, spot.row, text, Style {
-    ..on_ink(to_color(rgb)),
-    bold: true,
-    reverse: true,
-  })
+fn put(edit frame: Frame, spot: Spot, text: Str, style: Style) {
+  frame.put(spot.column, spot.row, text, style)
+}
+
+// Draws a character in front of the scenery, unless it's off the map.
+fn Scene.overlay(self, edit frame: Frame, spot: Spot, mark: Str, rgb: Rgb) {
+  if @area().has(spot) {
+    put(edit frame, spot, mark, theme.bold(rgb, @background(spot)))
+  }
 }
 
 fn above(spot: Spot, rows: Int) -> Spot { Spot { ..spot, row: spot.row - rows } }
@@ -202,59 +171,59 @@ pub fn Scene.paint(self, edit frame: Frame, palette: ColorSupport) {
   if @preview is some(leap) { @paint_arc(edit frame, leap) }
   @paint_railings(edit frame)
   @paint_children(edit frame)
-  @put(edit frame, above(@seller, 1), "☻", skin)
-  @put(edit frame, @seller, "Λ", chalk)
+  @overlay(edit frame, above(@seller, 1), "☻", theme.skin)
+  @overlay(edit frame, @seller, "Λ", theme.chalk)
 
   marks = @lay_out()
   if @preview is some(leap) and marks.leap_end is some(spot) {
     @paint_ending(edit frame, leap, spot)
   }
 
-  if marks.walk_end is some(spot) { put_badge(edit frame, spot, "◆", chalk) }
-  for mark in marks.balloons { @paint_balloon(edit frame, mark, palette) }
+  if marks.walk_end is some(spot) { put(edit frame, spot, "◆", theme.badge(theme.chalk)) }
+  for mark in marks.balloons {
+    behind = @behind_balloon(mark.spot, palette)
+    put(
+      edit frame,
+      mark.spot,
+      "{mark.shape}",
+      theme.bold(theme.balloon(mark.balloon.color), behind),
+    )
+  }
 }
 
 // With 16 colors, a wall or the sky can come out as a shade of the balloon's own color.
-fn Scene.paint_balloon(self, edit frame: Frame, mark: Mark, palette: ColorSupport) {
-  (spot, shape, rgb) = (mark.spot, "{mark.shape}", balloon_rgb(mark.balloon.color))
-  if palette is :ansi16 {
-    frame.put(spot.column, spot.row, shape, Style { ..on_ink(to_color(rgb)), bold: true })
-  } else {
-    @put(edit frame, spot, shape, rgb)
-  }
+fn Scene.behind_balloon(self, spot: Spot, palette: ColorSupport) -> Rgb {
+  if palette is :ansi16 { theme.ink } else { @background(spot) }
 }
 
 fn Scene.paint_scenery(self, edit frame: Frame) {
   for row, cells in @town.cells {
     for column, cell in cells {
-      (mark, front, behind) = @look(cell, Spot { column, row })
-      frame.put(column, row, mark, Style { color: to_color(front), background: to_color(behind) })
+      spot = Spot { column, row }
+      (mark, front, behind) = @look(cell, spot)
+      put(edit frame, spot, mark, theme.plain(front, behind))
     }
   }
 
-  @put(edit frame, @town.home, "∏", (255, 200, 110))
-  put_badge(
-    edit frame,
-    Spot { column: @town.home.column - 1, row: @town.home.row - 1 },
-    " ⌂ ",
-    (255, 200, 110),
-  )
+  @overlay(edit frame, @town.home, "∏", theme.home)
+  sign = Spot { column: @town.home.column - 1, row: @town.home.row - 1 }
+  put(edit frame, sign, " ⌂ ", theme.badge(theme.home))
 }
 
 fn Scene.paint_arc(self, edit frame: Frame, leap: Flight) {
-  rgb = if leap.ending is :landed { chalk } else { warning }
+  rgb = if leap.ending is :landed { theme.chalk } else { theme.warning }
   for step in leap.path {
     if @town.tile(step.spot.column, step.spot.row) is not :ledge | :roof | :thorn {
-      @put(edit frame, step.spot, "·", rgb)
+      @overlay(edit frame, step.spot, "·", rgb)
     }
   }
 }
 
 fn Scene.paint_ending(self, edit frame: Frame, leap: Flight, spot: Spot) {
   if leap.ending is not :landed {
-    @put(edit frame, spot, "!", warning)
+    @overlay(edit frame, spot, "!", theme.warning)
   } else if spot != @seller {
-    put_badge(edit frame, spot, "▼", chalk)
+    put(edit frame, spot, "▼", theme.badge(theme.chalk))
   }
 }
 
@@ -262,7 +231,7 @@ fn Scene.paint_railings(self, edit frame: Frame) {
   for railing in @town.railings {
     for offset, mark in ["╓", "╥", "╖"] {
       spot = Spot { ..railing, column: railing.column + offset - 1 }
-      if @town.can_stand(spot) { @put(edit frame, spot, mark, (200, 205, 215)) }
+      if @town.can_stand(spot) { @overlay(edit frame, spot, mark, theme.railing) }
     }
   }
 }
@@ -270,12 +239,12 @@ fn Scene.paint_railings(self, edit frame: Frame) {
 // A child who's waiting shows the number of the color that they want.
 fn Scene.paint_children(self, edit frame: Frame) {
   for child in @town.children {
-    rgb = balloon_rgb(child.wants)
+    rgb = theme.balloon(child.wants)
     if @stock.has_served(child.spot) {
-      @put(edit frame, child.spot, "☺", skin)
+      @overlay(edit frame, child.spot, "☺", theme.skin)
     } else {
-      @put(edit frame, child.spot, "☺", rgb)
-      put_badge(edit frame, above(child.spot, 1), "{child.wants.lift}", rgb)
+      @overlay(edit frame, child.spot, "☺", rgb)
+      put(edit frame, above(child.spot, 1), "{child.wants.lift}", theme.badge(rgb))
     }
   }
 }

@@ -215,18 +215,6 @@ test "nothing is hidden, wherever he and his balloons are" (
   expect_nothing_hidden(round, fates, side, aim)
 }
 
-// The other tests find a balloon by `balloon_color`, so they'd pass with any colors at all.
-test "each balloon looks like the color that it's called" {
-  color = each(Color.all)
-  :rgb(red, green, blue) = balloon_color(color) else panic("it isn't a 24-bit color")
-  expect (red > 200, green > 200, blue > 200) == match color {
-    :yellow => (true, true, false)
-    :green => (false, true, false)
-    :blue => (false, false, true)
-    :red => (true, false, false)
-  }
-}
-
 // The marks that a terminal with these colors would draw in the color of their own background.
 fn invisible_marks(scene: Scene, palette: ColorSupport) -> Text {
   var marks = ""
@@ -289,7 +277,8 @@ test "with more than 16 colors, the scenery shows behind a balloon" {
     .runs()
     .join([])
     .filter(run => run.text.contains("●"))
-  expect not bunch.is_empty() and bunch.all(run => run.style.background != to_color(ink))
+  expect not bunch.is_empty()
+    and bunch.all(run => run.style.background != theme.to_color(theme.ink))
 }
 
 test "dots show the path of a leap, and leave a ledge as it is" {

@@ -6,6 +6,7 @@ import ./app { App, Command }
 import ./flight { Aim }
 import ./scene { Scene }
 import ./stock { Color, Stock }
+import ./theme
 import ./words
 
 // The whole town is always in view, so that no landing place is off the screen.
@@ -23,11 +24,6 @@ pub const remark_row = aim_row + 1
 const key_row = remark_row + 1
 
 const key_line = "←→ walk  ↑↓ aim  Space leap  Enter sell  1-4 pick t tie u untie  h hint  ? help"
-
-// A terminal's own cyan, green and yellow can be dark, if its background is light.
-const cyan: tui.Color = :rgb(90, 225, 235)
-const green: tui.Color = :rgb(90, 235, 110)
-const yellow: tui.Color = :rgb(255, 225, 60)
 
 const bindings: List<(Key, Command)> = [
   (:left, :go(:left)),
@@ -137,11 +133,7 @@ fn screen(state: App, palette: ColorSupport) -> Frame {
   frame.put_row(1, sum_row, sum_line(now.stock))
   put_right(edit frame, sum_row, hand_line(now.stock, state.picked))
   if state.today.is_done() and not is_in_flight {
-    frame.put(1, aim_row, " {words.farewell(state)} ", Style {
-      ..scene.on_ink(yellow),
-      bold: true,
-      reverse: true,
-    })
+    frame.put(1, aim_row, " {words.farewell(state)} ", theme.badge(theme.farewell))
   } else {
     frame.put_row(1, aim_row, aim_line(state, now))
   }
@@ -169,10 +161,9 @@ fn title_line(state: App) -> List<Run> {
 
 fn sum_line(carried: Stock) -> List<Run> {
   buoyancy = carried.buoyancy()
-  color = if buoyancy > 0 { cyan } else if buoyancy == 0 { green } else { yellow }
   [
     Run { text: "{words.sum(carried)} " },
-    Run { text: words.motion(buoyancy), style: Style { ..scene.on_ink(color), bold: true } },
+    Run { text: words.motion(buoyancy), style: theme.bold(theme.motion(buoyancy)) },
   ]
 }
 
@@ -184,7 +175,7 @@ fn hand_line(carried: Stock, picked: Color) -> List<Run> {
     (open, close) = if color == picked { ("[", "]") } else { (" ", " ") }
     bunch = "●".repeat(held.count(other => other == color))
     runs.push(Run { text: open })
-    runs.push(Run { text: "{color.lift}{bunch}", style: scene.on_ink(scene.balloon_color(color)) })
+    runs.push(Run { text: "{color.lift}{bunch}", style: theme.plain(theme.balloon(color)) })
     runs.push(Run { text: close })
   }
 
