@@ -1,5 +1,6 @@
 import extra/tui { Frame }
 import ./flight
+import ./painting
 import ./pictures
 import ./routes
 import ./scene { Scene }
@@ -81,7 +82,7 @@ test "the picture shows all that's on the map, and which way the wind blows" {
   town = round.morning().town
   var frame = Frame.new((town.columns, town.cells.size))
   bare = Scene { town, seller: Spot { column: 0, row: -1 }, stock: Stock.new([]) }
-  bare.paint(edit frame, :true_color)
+  painting.paint(bare, edit frame, :true_color)
   shown = frame.text().lines().map(line => line.char_list())
 
   for row, line in map_of(round).lines() {

@@ -1,5 +1,7 @@
-// The game's colors, and the styles that it draws them in. They're all given in red, green and
-// blue, since a terminal's own cyan, green and yellow can be dark if its background is light.
+// The colors of the marks and the text, and the styles that everything is drawn in. The scenery's
+// colors are in painting.stet.
+//
+// Each is an Rgb, since a terminal's own cyan, green and yellow can be dark on a light background.
 import extra/tui { Style }
 import ./stock { Color }
 

@@ -4,6 +4,7 @@ import extra/term_ui as ui
 import extra/tui { Frame, Key, Run, Style }
 import ./app { App, Command }
 import ./flight { Aim }
+import ./painting
 import ./scene { Scene }
 import ./stock { Color, Stock }
 import ./theme
@@ -124,7 +125,7 @@ fn screen(state: App, palette: ColorSupport) -> Frame {
   is_in_flight = state.animation is some(:leaping(_, _))
 
   var picture = Frame.new((screen_columns, picture_rows))
-  now.paint(edit picture, palette)
+  painting.paint(now, edit picture, palette)
 
   var frame = Frame.new((screen_columns, screen_rows))
   frame.put_row(1, title_row, title_line(state))

@@ -2,8 +2,8 @@ import ./day { Day }
 import ./flight { Aim }
 import ./pictures { spots_of }
 import ./rounds { Round }
-import ./stock { Place }
-import ./town { Side, standing_places }
+import ./stock { Color, Place, Stock }
+import ./town { Side, Town, standing_places }
 
 const courtyard = """
 
@@ -30,7 +30,7 @@ fn courtyard_scene() -> Scene {
 
 fn painted(scene: Scene, palette: ColorSupport = :true_color) -> Frame {
   var frame = Frame.new((scene.town.columns, scene.town.cells.size))
-  scene.paint(edit frame, palette)
+  paint(scene, edit frame, palette)
   frame
 }
 
