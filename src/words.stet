@@ -3,7 +3,6 @@ import ./app { App, Notice }
 import ./day { Day, Refusal }
 import ./flight { Aim, Ending, Flight }
 import ./moves { Action, Move }
-import ./spot { Spot }
 import ./stock { Stock }
 
 pub const help = """
@@ -99,7 +98,7 @@ pub fn remark(state: App) -> Text {
 
   if state.notice is some(notice) { return announce(notice, state) }
   move = state.next_move else return prompt(state.today)
-  directions(move, state.today.spot, can_skip_walk: state.today.has_only_walk_left())
+  directions(move, state.today)
 }
 
 fn announce(notice: Notice, state: App) -> Text {
@@ -128,10 +127,13 @@ fn promise(route: [Move], today: Day) -> Text {
 }
 
 // Each step takes him one column, whether or not it's on a stair.
-fn directions(move: Move, from: Spot, can_skip_walk: Bool) -> Text {
-  across = move.to.column - from.column
+fn directions(move: Move, today: Day) -> Text {
+  across = move.to.column - today.spot.column
   walk = "Walk {across.abs()} {if across < 0 { "left" } else { "right" }}"
-  action = move.action else return if can_skip_walk { "{walk}, or press g." } else { "{walk}." }
+  action = move.action else {
+    return if today.has_only_walk_left() { "{walk}, or press g." } else { "{walk}." }
+  }
+
   deed = action_name(action)
   if across == 0 { "{deed[..1].upper_ascii()}{deed[1..]}." } else { "{walk}, then {deed}." }
 }
@@ -164,35 +166,50 @@ fn prompt(today: Day) -> Text {
   claim (result == "Everyone has a balloon. Press g to take him home.") == would_end_at_g(today)
 
   if today.is_done() {
-    return "Press n for the next town, r to try this one again, or q to quit."
+    "Press n for the next town, r to try this one again, or q to quit."
+  } else if today.waiting().is_empty() {
+    homeward_prompt(today)
+  } else {
+    selling_prompt(today)
   }
+}
 
+// The order is a rule. A railing mustn't hide the offer of g. But if he still has to leap, what's
+// tied there may be the lift that he needs.
+fn homeward_prompt(today: Day) -> Text {
   if today.has_only_walk_left() { return "Everyone has a balloon. Press g to take him home." }
+  about_railing(today) else "Everyone has a balloon. Now get him home to ⌂."
+}
 
-  if today.shortage() is some(color) {
-    return "There aren't enough {color.name} balloons left. Press z to undo, or r to restart."
+// The order is a rule. A shortage has lost him the day, so nothing that's beside him may hide it.
+// A child comes before a railing.
+fn selling_prompt(today: Day) -> Text {
+  about_shortage(today) else about_customer(today) else about_railing(today) else ""
+}
+
+fn about_shortage(today: Day) -> Text? {
+  color = try today.shortage()
+  "There aren't enough {color.name} balloons left. Press z to undo, or r to restart."
+}
+
+fn about_customer(today: Day) -> Text? {
+  child = try today.customer()
+  var sold = copy today
+  _ = sold.sell() catch _ {
+    return "This child wants {child.wants.name}, and he isn't holding one."
   }
 
-  if today.customer() is some(child) {
-    var sold = copy today
-    _ = sold.sell() catch _ {
-      return "This child wants {child.wants.name}, and he isn't holding one."
-    }
+  "This child wants {child.wants.name}. Enter sells it, and then: {motion(sold.stock.buoyancy())}."
+}
 
-    return "This child wants {child.wants.name}. Enter sells it, and then: {motion(sold.stock.buoyancy())}."
+fn about_railing(today: Day) -> Text? {
+  railing = try today.railing()
+  tied = today.stock.colors_at(:tied(railing)).map(color => color.name)
+  if tied.is_empty() {
+    return "A railing. Pick a color with 1 to 4, and t ties it here."
   }
 
-  if today.railing() is some(railing) {
-    tied = today.stock.colors_at(:tied(railing)).map(color => color.name)
-    if tied.is_empty() {
-      return "A railing. Pick a color with 1 to 4, and t ties it here."
-    }
-
-    return "Tied here: {tied.join(", ")}."
-  }
-
-  if not today.waiting().is_empty() { return "" }
-  "Everyone has a balloon. Now get him home to ⌂."
+  "Tied here: {tied.join(", ")}."
 }
 
 pub fn farewell(state: App) -> Text {

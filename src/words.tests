@@ -1,8 +1,11 @@
+import ./spot { Spot }
 import ./town { Town }
 
+// He's at home in column 80, so g isn't offered.
 fn said(across: Int, action: Action?) -> Text {
   move = Move { to: Spot { column: 80 + across, row: 3 }, action }
-  directions(move, Spot { column: 80, row: 5 }, can_skip_walk: false)
+  town = Town.from_map("\n".repeat(5) + " ".repeat(80) + "H\n" + "#".repeat(81))
+  directions(move, Day.new(town, []))
 }
 
 test said {
@@ -28,4 +31,10 @@ test "every burst is warned of, even if he lands where he stood" {
   carried = Stock.new([:blue, :blue, :green, :green, :yellow, :red])
   leap = flight.plan(town, town.home, carried, :right, :straight_up)
   expect forecast(leap) == "He lands here. Bursts blue, red!"
+}
+
+test "a shortage comes before the child beside him, and the child before a railing" {
+  town = Town.from_map("\nrHT\n###")
+  expect prompt(Day.new(town, [:blue])).starts_with("There aren't enough red balloons")
+  expect prompt(Day.new(town, [:red])).starts_with("This child wants red.")
 }
