@@ -24,8 +24,6 @@ pub const aim_row = sum_row + 1
 pub const remark_row = aim_row + 1
 const key_row = remark_row + 1
 
-const key_line = "←→ walk  ↑↓ aim  Space leap  Enter sell  1-4 pick t tie u untie  h hint  ? help"
-
 const bindings: List<(Key, Command)> = [
   (:left, :go(:left)),
   (:right, :go(:right)),
@@ -51,9 +49,7 @@ pub fn show(edit state: App, palette: ColorSupport) {
   ui.with_size((columns, rows) => {
     if columns < screen_columns or rows < screen_rows {
       if is_pressed(:char('q')) { ui.quit() }
-      return ui.text(
-        "Please make the window at least {screen_columns} by {screen_rows}, or press q to quit."
-      )
+      return ui.text(words.ask_for_room(screen_columns, screen_rows))
     }
 
     for (key, command) in bindings {
@@ -87,7 +83,7 @@ fn is_pressed(key: Key) -> Bool {
 }
 
 fn help_dialog(edit state: App) {
-  ui.dialog("help", "The Lightest Salesman", width: :fixed(70), () => {
+  ui.dialog("help", words.game_name, width: :fixed(70), () => {
     for line in words.help.lines() { ui.label(line) }
     for key in [Key.char(' '), :enter, :escape, :char('?')] {
       if is_pressed(key) { state.close_help() }
@@ -143,7 +139,7 @@ fn screen(state: App, palette: ColorSupport) -> Frame {
     bold: state.notice is some(:refused(_) | :quit_question),
   })
 
-  frame.put(1, key_row, key_line, Style { dim: true })
+  frame.put(1, key_row, words.key_line, Style { dim: true })
   frame
 }
 
@@ -154,9 +150,7 @@ fn put_right(edit frame: Frame, row: Int, runs: [Run]) {
 fn title_line(state: App) -> List<Run> {
   [
     Run { text: state.round.title, style: Style { bold: true } },
-    Run {
-      text: "  {state.today.waiting().size} waiting  leaps {state.today.leaps}, par {state.round.par}",
-    },
+    Run { text: "  {words.progress(state)}" },
   ]
 }
 
@@ -171,7 +165,7 @@ fn sum_line(carried: Stock) -> List<Run> {
 // The balloons in his hand. Each color's number is both its key and its lift.
 fn hand_line(carried: Stock, picked: Color) -> List<Run> {
   held = carried.colors_at(:held)
-  var runs: List<Run> = [Run { text: "In hand " }]
+  var runs: List<Run> = [Run { text: "{words.hand_label} " }]
   for color in Color.all {
     (open, close) = if color == picked { ("[", "]") } else { (" ", " ") }
     bunch = "●".repeat(held.count(other => other == color))
@@ -184,7 +178,7 @@ fn hand_line(carried: Stock, picked: Color) -> List<Run> {
 }
 
 fn aim_line(state: App, now: Scene) -> List<Run> {
-  var runs: List<Run> = [Run { text: if state.facing is :left { "Aim ← " } else { "Aim → " } }]
+  var runs: List<Run> = [Run { text: "{words.aim_label(state.facing)} " }]
   for aim in Aim.all {
     style = Style { reverse: aim == state.aim, dim: aim != state.aim }
     runs.push(Run { text: " {words.aim_name(aim)} ", style })

@@ -7,7 +7,7 @@ test "the morning's screen shows the sum and where he would land" {
   var player = Player()
   text = player.press("")
   expect text.contains("Lift 18 - body 15 - coins 0 = +3 rises")
-  expect text.contains(key_line)
+  expect text.contains(words.key_line)
   expect text.contains("He lands at ▼.") and text.contains(Round.market_street.advice)
 }
 

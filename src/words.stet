@@ -1,9 +1,16 @@
-// What the game says to the player. Each sentence has to fit on one line of the screen.
+// What the game says to the player, apart from each town's name and advice, which are in
+// rounds.stet. Each sentence has to fit on one line of the screen.
 import ./app { App, Notice }
 import ./day { Day, Refusal }
 import ./flight { Aim, Ending, Flight }
 import ./moves { Action, Move }
 import ./stock { Stock }
+import ./town { Side }
+
+pub const game_name = "The Lightest Salesman"
+
+pub const key_line =
+  "←→ walk  ↑↓ aim  Space leap  Enter sell  1-4 pick t tie u untie  h hint  ? help"
 
 pub const help = """
   Sell each child ☺ the balloon that they want, then go home ⌂.
@@ -29,6 +36,15 @@ pub const help = """
   Press Space to play.
   """
 
+pub fn ask_for_room(columns: Int, rows: Int) -> Text {
+  "Please make the window at least {columns} by {rows}, or press q to quit."
+}
+
+// What follows the town's name on the top line.
+pub fn progress(state: App) -> Text {
+  "{state.today.waiting().size} waiting  leaps {state.today.leaps}, par {state.round.par}"
+}
+
 pub fn motion(buoyancy: Int) -> Text {
   if buoyancy > 0 {
     "+{buoyancy} rises"
@@ -41,6 +57,13 @@ pub fn motion(buoyancy: Int) -> Text {
 
 pub fn sum(carried: Stock) -> Text {
   "Lift {carried.lift()} - body {stock.body_weight} - coins {carried.coins() * stock.coin_weight} ="
+}
+
+pub const hand_label = "In hand"
+
+pub table aim_label(facing: Side) -> Str {
+  :left  => "Aim ←"
+  :right => "Aim →"
 }
 
 pub table aim_name(aim: Aim) -> Str {
